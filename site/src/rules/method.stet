@@ -1,0 +1,78 @@
+// A method is the pattern of changes that the bells repeat. Once through it is called a lead.
+import ./change { BellCount, Change }
+
+pub const longest_lead = 64
+
+pub table Call | label: Str | letter: Str {
+  bob          | "Bob"      | "B"
+  single       | "Single"   | "S"
+}
+
+// One change of the lead, and what each call puts in its place. At most steps the three are equal.
+pub data Step { plain: Change, bob: Change, single: Change }
+
+pub fn Step.always(change: Change) -> Step { Step { plain: change, bob: change, single: change } }
+
+pub fn Step.rung_with(self, call: Call?) -> Change {
+  match call {
+    some(:bob) => @bob
+    some(:single) => @single
+    none => @plain
+  }
+}
+
+pub fn Step.is_altered_by(self, call: Call) -> Bool { @rung_with(call) != @plain }
+
+fn Step.fits(self, bells: BellCount) -> Bool {
+  @plain.fits(bells) and @bob.fits(bells) and @single.fits(bells)
+}
+
+// A run of steps that a call can alter. One call covers the whole run.
+pub data CallPoint { first: Size, last: Size }
+
+pub type Method {
+  pub readonly bells: BellCount,
+  pub readonly steps: List<Step>,
+  pub readonly points: List<CallPoint>,
+}
+  claim 1 <= @steps.size <= longest_lead
+  claim every step in @steps { step.fits(@bells) }
+  claim every point in @points { point.first <= point.last < @steps.size }
+
+// Returns none if the lead is empty or too long, or if it swaps places that there are no bells for.
+pub fn Method.of(bells: BellCount, steps: [Step]) -> Method? {
+  if not (1 <= steps.size <= longest_lead and steps.all(step => step.fits(bells))) { return none }
+  Method { bells, steps: steps.list(), points: find_points(steps) }
+}
+
+fn find_points(steps: [Step]) -> List<CallPoint> {
+  claim every point in result { point.first <= point.last < steps.size }
+
+  var points = List<CallPoint>()
+  for index, step in steps {
+    if not Call.all.any(call => step.is_altered_by(call)) { continue }
+    if edit points.last() is some(point) and point.last + 1 == index {
+      point.last = index
+    } else {
+      points.push(CallPoint { first: index, last: index })
+    }
+  }
+
+  points
+}
+
+// Which of the lead's call points covers this step, if any does.
+pub fn Method.point_at(self, step: Int) -> Int? {
+  @points.find_where(point => point.first <= step <= point.last)
+}
+
+// A call is allowed where it would alter something.
+pub fn Method.allows(self, point: Int, call: Call) -> Bool {
+  @points.get(point) is some(run)
+    and @steps[run.first..run.last + 1].any(step => step.is_altered_by(call))
+}
+
+// The whole lead, as it's rung if this call is made at every point.
+pub fn Method.changes(self, call: Call?) -> List<Change> {
+  @steps.map(step => step.rung_with(call))
+}

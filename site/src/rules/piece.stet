@@ -1,0 +1,96 @@
+// A piece is a method, a number of leads, and the calls that the conductor makes along the way.
+import ./change { Change }
+import ./method { Call, Method }
+
+// This is room for a full peal of any of the usual methods.
+pub const most_leads = 600
+
+pub type LeadCount = Int where 1 <= it <= most_leads
+
+// One call point of one lead. Both are counted from 0.
+pub data Spot { lead: Int, point: Int }
+
+pub type Piece {
+  pub title: Text,
+  pub readonly method: Method,
+  pub readonly leads: LeadCount,
+  pub readonly calls: Map<Spot, Call>,
+}
+  // A call is only ever at a point where it's allowed.
+  claim every spot, call in @calls { 0 <= spot.lead < @leads and @method.allows(spot.point, call) }
+
+pub fn Piece.plain(title: Str, method: Method, leads: LeadCount) -> Piece {
+  Piece { title, method, leads, calls: Map() }
+}
+
+pub fn Piece.allows(self, spot: Spot, call: Call) -> Bool {
+  0 <= spot.lead < @leads and @method.allows(spot.point, call)
+}
+
+pub fn Piece.call_at(self, spot: Spot) -> Call? { copy @calls.get(spot) }
+
+pub fn Piece.spots_in(self, lead: Int) -> List<Spot> {
+  List.filled_by(@method.points.size, point => Spot { lead, point })
+}
+
+// Makes this call at the spot, in place of any other. It does nothing where that isn't allowed.
+pub fn Piece.place(edit self, spot: Spot, call: Call) {
+  claim @call_at(spot) == if @allows(spot, call) { some(call) } else { old @call_at(spot) }
+  claim every other: Spot {
+    other == spot or @call_at(other) == (old self).call_at(other)
+  }
+
+  if @allows(spot, call) { @calls[spot] = call }
+}
+
+pub fn Piece.clear(edit self, spot: Spot) { _ = @calls.swap_remove(spot) }
+
+pub fn Piece.clear_all(edit self) { @calls.clear() }
+
+// Steps through the calls that the spot allows, and then back to none.
+pub fn Piece.cycle(edit self, spot: Spot) {
+  current = @call_at(spot)
+  later = Call.all.filter(call => current is not some(made) or Int(call) > Int(made))
+  match later.first_where(call => @allows(spot, call)) {
+    some(call) => @place(spot, call)
+    none => @clear(spot)
+  }
+}
+
+pub fn Piece.can_move(self, from: Spot, to: Spot) -> Bool {
+  call = @call_at(from) else return false
+  @allows(to, call) and (@call_at(to) is not some(displaced) or @allows(from, displaced))
+}
+
+// A call that's already at `to` trades places with the one that moves, so a move never loses one.
+pub fn Piece.move(edit self, from: Spot, to: Spot) {
+  claim if (old self).can_move(from, to) {
+    @call_at(to) == (old self).call_at(from) and @call_at(from) == (old self).call_at(to)
+  } else {
+    identical(self, old self)
+  }
+
+  claim every other: Spot {
+    other == from or other == to or @call_at(other) == (old self).call_at(other)
+  }
+
+  if not @can_move(from, to) { return }
+  (moved, displaced) = (@call_at(from), @call_at(to))
+  if displaced is some(call) { @place(from, call) } else { @clear(from) }
+  if moved is some(call) { @place(to, call) }
+}
+
+// Adds plain leads at the end, or takes leads off along with their calls.
+pub fn Piece.set_leads(edit self, leads: LeadCount) {
+  @calls.retain((spot, _) => spot.lead < leads)
+  @leads = leads
+}
+
+// The change that's rung after this many others.
+pub fn Piece.change_at(self, index: Size) -> Change {
+  claim result.fits(@method.bells)
+
+  (lead, step) = (index / @method.steps.size, index % @method.steps.size)
+  call = if @method.point_at(step) is some(point) { @call_at(Spot { lead, point }) } else { none }
+  @method.steps[step].rung_with(call)
+}
