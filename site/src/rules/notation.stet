@@ -43,16 +43,12 @@ fn read_pair(word: Str, bells: BellCount) -> Int {
 }
 
 pub fn write_places(changes: [Change], bells: BellCount) -> Text {
-  var text = ""
+  var text = "", needs_dot = false
   for change in changes {
     still = List.filled_by(bells, place => place).filter(place => change.partner(place) == place)
-    if still.is_empty() {
-      text.add("x")
-      continue
-    }
-
-    if not text.is_empty() and not text.ends_with("x") { text.add(".") }
+    if still.is_empty() { text.add("x") } else if needs_dot { text.add(".") }
     for place in still { text.add(symbol(place + 1)) }
+    needs_dot = not still.is_empty()
   }
 
   text

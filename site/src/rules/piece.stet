@@ -23,6 +23,9 @@ pub fn Piece.plain(title: Str, method: Method, leads: LeadCount) -> Piece {
   Piece { title, method, leads, calls: Map() }
 }
 
+// How many changes there are, if the last lead is rung to its end.
+pub fn Piece.full_length(self) -> Int { @leads * @method.steps.size }
+
 pub fn Piece.allows(self, spot: Spot, call: Call) -> Bool {
   0 <= spot.lead < @leads and @method.allows(spot.point, call)
 }

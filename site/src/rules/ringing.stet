@@ -1,0 +1,64 @@
+// Works out every row of a piece, and judges it. All that the page draws, plays or prints comes
+// from a Ringing, and only `ring` makes one.
+import ./piece { Piece }
+import ./row { Row, is_made_by, is_one_step }
+import ./truth { Repeat, find_repeats, is_real, is_repeated }
+
+pub type Ringing {
+  pub readonly piece: Piece,
+  pub readonly rows: List<Row>,
+  pub readonly repeats: List<Repeat>,
+}
+  claim @rows.size >= 2 and @rows[0] == Row.rounds(@piece.method.bells)
+  claim every row in @rows { row.bells.size == @piece.method.bells }
+  // No bell moves more than one place between rows.
+  claim every index in 1..@rows.size { is_one_step(@rows[index - 1], @rows[index]) }
+  // Each row is made by the change that the method and the calls ask for.
+  claim every index in 1..@rows.size {
+    is_made_by(@piece.change_at(index - 1), @rows[index - 1], @rows[index])
+  }
+  // Every lead is rung, and only a homecoming cuts the last one short.
+  claim 0 <= @piece.full_length() - (@rows.size - 1) < @piece.method.steps.size
+  claim @rows.size - 1 == @piece.full_length() or @rows[@rows.size - 1] == @rows[0]
+  // The repeats that are reported are real, and none is missed.
+  claim every repeat in @repeats { is_real(@rows, repeat) }
+  claim every index in 0..@rows.size {
+    if is_repeated(@rows, index) { @repeats.any(repeat => repeat.again == index) }
+  }
+
+pub fn ring(piece: Piece) -> Ringing {
+  claim result.piece == piece
+
+  rows = rows_of(piece)
+  Ringing { piece, repeats: find_repeats(rows), rows }
+}
+
+// If the bells come home partway through the last lead, the conductor stops them there.
+fn rows_of(piece: Piece) -> List<Row> {
+  lead_size = piece.method.steps.size
+  total = piece.full_length()
+  var rows: List<Row> = [Row.rounds(piece.method.bells)]
+  for index in 0..total {
+    rows.push(rows[index].after(piece.change_at(index)))
+    if index >= total - lead_size and rows[index + 1] == rows[0] { break }
+  }
+
+  rows
+}
+
+// How many changes are rung, which is also the number of the last row.
+pub fn Ringing.changes(self) -> Int { @rows.size - 1 }
+
+// The bells can only come home if they've left, which takes two changes.
+pub fn Ringing.comes_home(self) -> Bool { @changes() >= 2 and @rows[@changes()] == @rows[0] }
+
+pub fn Ringing.is_approved(self) -> Bool {
+  spec last = @rows.size - 1
+  spec has_no_row_twice = every later in 0..last {
+    every earlier in 0..later { @rows[earlier] != @rows[later] }
+  }
+
+  claim result == (last >= 2 and @rows[last] == @rows[0] and has_no_row_twice)
+
+  @comes_home() and @repeats.is_empty()
+}

@@ -1,0 +1,102 @@
+import ./library { called, plain_courses }
+import ./method { Call }
+import ./piece { Spot }
+import ./written { Written }
+
+fn approved_length(method: Str, calls: Str) -> Int? {
+  ringing = ring(called(method, calls))
+  if ringing.is_approved() { ringing.changes() } else { none }
+}
+
+test "the first lead of Plain Bob Minor is as the books have it" {
+  rows = ring(called("Plain Bob Minor", "P")).rows.map(row => row.text())
+  expect rows[..7] == ["123456", "214365", "241635", "426153", "462513", "645231", "654321"]
+  expect rows[7..] == ["563412", "536142", "351624", "315264", "132546", "135264"]
+}
+
+test "leads end as the books have them" {
+  for (method, calls, lead_head) in [
+    ("Plain Bob Minor", "B", "123564"),
+    ("Plain Bob Minor", "S", "132564"),
+    ("Grandsire Triples", "P", "1253746"),
+    ("Grandsire Triples", "B", "1752634"),
+    ("Grandsire Triples", "S", "1572634"),
+    ("Kent Treble Bob Minor", "P", "142635"),
+    ("Cambridge Surprise Minor", "P", "156342"),
+    ("Yorkshire Surprise Major", "P", "15738264"),
+  ] {
+    expect ring(called(method, calls)).rows.last()?.text() == lead_head
+  }
+}
+
+test "every plain course is approved, at its known length" {
+  lengths = plain_courses.map(course => approved_length(course.title, course.calls) else 0)
+  expect lengths == [24, 40, 30, 60, 60, 40, 120, 120, 70, 84, 112, 224, 180, 88]
+}
+
+test "the standard extents are approved" {
+  expect approved_length("Plain Bob Doubles", "PPPB".repeat(3)) == 120
+  expect approved_length("Grandsire Doubles", "PBPBPS".repeat(2)) == 120
+  expect approved_length("Stedman Doubles", "SPPPPPPPPP".repeat(2)) == 120
+  expect approved_length("Plain Bob Minor", "BPPPBBPPPPBPPPBBPPPPBPPPBBPPPS".repeat(2)) == 720
+}
+
+test "a true piece that doesn't come home isn't approved" {
+  ringing = ring(called("Plain Bob Minor", "PPPP"))
+  expect ringing.repeats.is_empty() and not ringing.comes_home() and not ringing.is_approved()
+}
+
+test "a piece that comes home twice isn't approved" {
+  ringing = ring(called("Plain Bob Minimus", "PPPPPP"))
+  expect ringing.comes_home() and not ringing.is_approved()
+  expect ringing.repeats == List.filled_by(24, i => Repeat { first: i, again: i + 24 })
+}
+
+test "the bells stop if they come home during the last lead, but not during an earlier one" {
+  expect approved_length("Plain Bob Minor", "BBBPS") is none
+  hunt = Written {
+    title: "",
+    bells: 4,
+    plain: "x14x14x14",
+    bob: "x14x14x14",
+    single: "x14x14x14",
+    leads: 2,
+    calls: "",
+  }
+
+  var piece = hunt.piece() else panic("it's well written")
+  expect ring(piece).changes() == 8 and ring(piece).is_approved()
+  piece.set_leads(3)
+  expect ring(piece).changes() == 16 and ring(piece).repeats.size == 8
+}
+
+test "bells that never move haven't come home" {
+  still = Written {
+    title: "",
+    bells: 4,
+    plain: "1234",
+    bob: "1234",
+    single: "1234",
+    leads: 1,
+    calls: "",
+  }
+
+  expect not ring(still.piece() else panic("it's well written")).is_approved()
+}
+
+test "a call leaves the rows before it alone, and changes the one that it makes" (
+  course: u8,
+  others: List<(u8, Call)>,
+  lead: u8,
+) {
+  var piece = plain_courses[course % 14].piece() else panic("the library is well written")
+  piece.set_leads(9)
+  for (at, call) in others { piece.place(Spot { lead: at % 8, point: 0 }, call) }
+  spot = Spot { lead: lead % 8, point: 0 }
+  piece.clear(spot)
+  before = ring(piece).rows
+  piece.place(spot, :single)
+  after = ring(piece).rows
+  made = spot.lead * piece.method.steps.size + piece.method.points[0].first + 1
+  expect before[..made] == after[..made] and before[made] != after[made]
+}
