@@ -78,3 +78,12 @@ pub fn called(method: Str, calls: Str) -> Piece {
   leads = calls.size * course.leads / course.calls.size
   Written { ..course, leads, calls }.piece() else panic("the method doesn't allow those calls")
 }
+
+// A newcomer begins with this. Moving its last single one lead later mends it.
+pub fn first_piece() -> Piece { titled("One call astray", "Plain Bob Minor", "BPBSSP") }
+
+fn titled(title: Str, method: Str, calls: Str) -> Piece {
+  var piece = called(method, calls)
+  piece.title = title
+  piece
+}

@@ -4,6 +4,11 @@ import ./piece { Piece }
 import ./row { Row, is_made_by, is_one_step }
 import ./truth { Repeat, find_repeats, is_real, is_repeated }
 
+// The rows from `first` to `last`, including both.
+pub data Span { first: Int, last: Int }
+
+pub fn Span.has(self, row: Int) -> Bool { @first <= row <= @last }
+
 pub type Ringing {
   pub readonly piece: Piece,
   pub readonly rows: List<Row>,
@@ -62,3 +67,12 @@ pub fn Ringing.is_approved(self) -> Bool {
 
   @comes_home() and @repeats.is_empty()
 }
+
+// A lead runs from the row that the one before it left off at.
+pub fn Ringing.span_of(self, lead: Int) -> Span {
+  size = @piece.method.steps.size
+  Span { first: lead * size, last: min((lead + 1) * size, @changes()) }
+}
+
+// The lead whose changes make this row. The opening row goes with the first.
+pub fn Ringing.lead_of(self, row: Int) -> Int { max(row - 1, 0) / @piece.method.steps.size }

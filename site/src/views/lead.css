@@ -1,0 +1,22 @@
+svg { display: block; max-width: none; overflow: visible }
+
+path {
+  fill: none;
+  stroke-linecap: round;
+  stroke-linejoin: round;
+  transition: d 0.35s ease-out;
+}
+.treble { stroke: var(--brass); stroke-width: 1.5; opacity: 0.6 }
+.trace { stroke: var(--blue-line); stroke-width: 5; opacity: 0.4 }
+
+rect { fill: transparent; transition: fill 0.25s }
+text { font-family: var(--font-rows) }
+.bells { font-size: 13px; text-anchor: middle; fill: var(--foreground) }
+.count { font-size: 9px; text-anchor: end; fill: var(--muted-foreground) }
+.twin { font-size: 9px; fill: var(--destructive) }
+.carried text { opacity: 0.45 }
+
+.repeated rect { fill: color-mix(in srgb, var(--destructive) 12%, transparent) }
+.repeated .bells { fill: var(--destructive); font-weight: 700 }
+.home rect { fill: color-mix(in srgb, var(--success) 18%, transparent) }
+.home .bells { fill: var(--success); font-weight: 700 }

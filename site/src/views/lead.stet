@@ -1,0 +1,69 @@
+// Draws one lead as ringers' books do, with its rows running down and a line through one bell.
+import ../rules/ringing { Ringing, Span }
+import ../state/editor
+
+const row_height = 20
+const place_width = 15
+
+// There's room on the left for a row's number, and on the right for that of its twin.
+const margin = 28
+
+pub fn lead_width(bells: Int) -> Int { 2 * margin + bells * place_width }
+
+fn x_of(place: Int) -> Int { margin + place * place_width + place_width / 2 }
+
+fn y_of(line: Int) -> Int { line * row_height + row_height / 2 }
+
+fn path_of(ringing: Ringing, bell: Int, span: Span) -> Text {
+  var points = List<Text>()
+  for line, row in ringing.rows[span.first..span.last + 1] {
+    points.push("{x_of(row.place_of(bell))} {y_of(line)}")
+  }
+
+  "M{points.join("L")}"
+}
+
+pub view LeadRows(lead: Int) {
+  live method = editor.shown.piece.method
+  live span = editor.shown.span_of(lead)
+  live width = lead_width(@method.bells)
+  live height = (@method.steps.size + 1) * row_height
+
+  <svg width={@width} height={@height} viewBox="0 0 {@width} {@height}">
+    <path class="treble" d={path_of(editor.shown, 1, @span)}/>
+    <path class="trace" d={path_of(editor.shown, @method.bells, @span)}/>
+    for number in @span.first..=@span.last {
+      <RowLine number={number} line={number - @span.first} width={@width}/>
+    }
+  </svg>
+}
+
+// Each lead after the first starts with a faint copy of the row that the one before it ended on.
+view RowLine(number: Int, line: Int, width: Int) {
+  live row = editor.shown.rows[number]
+  live is_carried = line == 0 and number > 0
+  live twin = if @is_carried { none } else { copy editor.twins.get(number) }
+  live is_home = number == editor.shown.changes() and editor.shown.comes_home()
+
+  <g
+    class="line"
+    class.carried={@is_carried}
+    class.repeated={@twin is not none}
+    class.home={@is_home}
+    id={if @is_carried { none } else { some("row-{number}") }}
+    transform="translate(0 {line * row_height})"
+  >
+    <rect x="2" y="0.5" width={width - 4} height={row_height - 1} rx="4"/>
+    <text class="count" x={margin - 3} y="13.5">"{number}"</text>
+    <text
+      class="bells"
+      x={List.filled_by(@row.bells.size, place => "{x_of(place)}").join(" ")}
+      y="14.5"
+    >
+      {@row.text()}
+    </text>
+    if @twin is some(other) {
+      <text class="twin" x={width - margin} y="13.5">"={other}"</text>
+    }
+  </g>
+}

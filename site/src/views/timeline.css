@@ -1,0 +1,22 @@
+#timeline {
+  flex: 1;
+  min-height: 12rem;
+  overflow: auto;
+  border: 1px solid var(--border);
+  border-radius: var(--radius);
+  background: var(--card);
+  overflow-anchor: none;
+  user-select: none;
+}
+.track { display: flex; width: max-content; min-width: 100%; min-height: 100% }
+.track > * { flex: none }
+
+.lead { display: flex; flex-direction: column; box-shadow: inset -1px 0 var(--border) }
+header {
+  display: flex;
+  align-items: center;
+  justify-content: center;
+  height: 1.9rem;
+  font: italic 0.9rem var(--font-heading);
+  color: var(--muted-foreground);
+}
