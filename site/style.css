@@ -11,6 +11,9 @@
   --blue-line: light-dark(#2b7de9, #6db3ff);
 }
 
+[data-call="bob"] { --call: light-dark(#0f766e, #12857b) }
+[data-call="single"] { --call: light-dark(#7c3fb0, #8d52c4) }
+
 body { background: var(--paper) }
 
 .app {
@@ -27,21 +30,6 @@ body { background: var(--paper) }
   padding: 0.75rem 1rem;
   overflow-y: auto;
 }
-
-/* The stripe is that of a sally, which is the woollen grip on a bell rope. */
-.masthead {
-  grid-area: masthead;
-  display: flex;
-  align-items: center;
-  gap: 0.25rem;
-  padding: 0.45rem 1rem calc(0.45rem + 5px);
-  background:
-    repeating-linear-gradient(120deg, #b3312c 0 14px, #f4ecdc 14px 28px, #23508f 28px 42px)
-      bottom / 100% 5px no-repeat,
-    var(--card);
-}
-.masthead h1 { display: flex; align-items: center; gap: 0.5rem; margin: 0; font-size: 1.25rem; white-space: nowrap }
-.masthead h1 svg { color: var(--brass) }
 
 @keyframes swing {
   20% { rotate: 22deg }

@@ -1,17 +1,19 @@
 // An editor for the calls in a piece of change ringing.
-import icons { Icon }
+import widgets/toasts
 import ./state/editor
+import ./views/masthead { Masthead }
 import ./views/timeline { Timeline }
+import ./views/toolbar { Toolbar }
 import ./views/verdict { Verdict }
 
 view Page() {
   <div class="app">
-    <header class="masthead">
-      <h1><Icon name={icons.bell_ring}/>"Call Editor"</h1>
-    </header>
+    <Masthead/>
     <main>
       <Verdict ringing={editor.shown}/>
+      <Toolbar/>
       <Timeline/>
     </main>
+    <toasts.ToastList/>
   </div>
 }

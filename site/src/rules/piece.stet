@@ -36,6 +36,11 @@ pub fn Piece.spots_in(self, lead: Int) -> List<Spot> {
   List.filled_by(@method.points.size, point => Spot { lead, point })
 }
 
+// The number of the first row that a call at this spot would alter.
+pub fn Piece.first_row_of(self, spot: Spot) -> Int {
+  spot.lead * @method.steps.size + @method.points[spot.point].first + 1
+}
+
 // Makes this call at the spot, in place of any other. It does nothing where that isn't allowed.
 pub fn Piece.place(edit self, spot: Spot, call: Call) {
   claim @call_at(spot) == if @allows(spot, call) { some(call) } else { old @call_at(spot) }
@@ -81,6 +86,19 @@ pub fn Piece.move(edit self, from: Spot, to: Spot) {
   (moved, displaced) = (@call_at(from), @call_at(to))
   if displaced is some(call) { @place(from, call) } else { @clear(from) }
   if moved is some(call) { @place(to, call) }
+}
+
+// The nearest spot that this one's call can move to. `direction` is 1 for later or -1 for earlier.
+pub fn Piece.next_move(self, from: Spot, direction: Int) -> Spot? {
+  points = @method.points.size
+  var index = from.lead * points + from.point + direction
+  while 0 <= index < @leads * points {
+    to = Spot { lead: index / points, point: index % points }
+    if @can_move(from, to) { return to }
+    index += direction
+  }
+
+  none
 }
 
 // Adds plain leads at the end, or takes leads off along with their calls.

@@ -1,8 +1,14 @@
 // The piece that's being edited.
+import extra/undo
 import ../rules/library
+import ../rules/piece { Piece }
 import ../rules/ringing { ring }
 
 pub var piece = library.first_piece()
+var history = undo.History<Piece>.new()
+
+pub live can_undo = @history.can_undo()
+pub live can_redo = @history.can_redo()
 
 pub live shown = ring(@piece)
 
@@ -16,3 +22,14 @@ pub live twins = {
 
   found
 }
+
+// Makes an edit, as one step for Undo.
+pub fn change(make_change: fn(edit Piece)) {
+  var edited = copy @piece
+  make_change(edit edited)
+  if edited != @piece { @history.record(replace(edit @piece, edited)) }
+}
+
+pub fn go_back() { @history.undo(edit @piece) }
+
+pub fn go_forward() { @history.redo(edit @piece) }

@@ -20,3 +20,7 @@ text { font-family: var(--font-rows) }
 .repeated .bells { fill: var(--destructive); font-weight: 700 }
 .home rect { fill: color-mix(in srgb, var(--success) 18%, transparent) }
 .home .bells { fill: var(--success); font-weight: 700 }
+
+/* A rule across the lead shows where a call takes effect. */
+line { stroke: var(--input); stroke-dasharray: 2 3 }
+line[data-call] { stroke: var(--call); stroke-width: 2; stroke-dasharray: none }

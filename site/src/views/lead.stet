@@ -32,6 +32,10 @@ pub view LeadRows(lead: Int) {
   <svg width={@width} height={@height} viewBox="0 0 {@width} {@height}">
     <path class="treble" d={path_of(editor.shown, 1, @span)}/>
     <path class="trace" d={path_of(editor.shown, @method.bells, @span)}/>
+    for spot in editor.shown.piece.spots_in(lead) key spot.point {
+      y = (@method.points[spot.point].first + 1) * row_height
+      <line data-call={editor.shown.piece.call_at(spot)} x1="6" x2={@width - 6} y1={y} y2={y}/>
+    }
     for number in @span.first..=@span.last {
       <RowLine number={number} line={number - @span.first} width={@width}/>
     }

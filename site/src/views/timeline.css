@@ -20,3 +20,17 @@ header {
   font: italic 0.9rem var(--font-heading);
   color: var(--muted-foreground);
 }
+
+/* The calls stay in view while a long lead scrolls behind them. */
+footer {
+  position: sticky;
+  bottom: 0;
+  display: flex;
+  flex-wrap: wrap;
+  justify-content: center;
+  gap: 0.3rem;
+  margin-top: auto;
+  padding: 0.45rem 0.3rem;
+  border-top: 1px solid var(--border);
+  background: var(--muted);
+}

@@ -1,6 +1,7 @@
 // The leads side by side, in the order that they're rung.
 import ../state/editor
 import ./lead { LeadRows, lead_width }
+import ./spot { SpotButton }
 
 // A peal has hundreds of leads, so only this many round the visible ones are drawn.
 const most_drawn = 32
@@ -28,8 +29,11 @@ pub view Timeline() {
 }
 
 view Lead(lead: Int) {
-  <div class="lead" id="lead-{lead + 1}">
+  <div class="lead" id="lead-{lead + 1}" style.width="{@width}px">
     <header>"Lead {lead + 1}"</header>
     <LeadRows lead={lead}/>
+    <footer>
+      for spot in editor.shown.piece.spots_in(lead) key spot.point { <SpotButton spot={spot}/> }
+    </footer>
   </div>
 }

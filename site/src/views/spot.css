@@ -1,0 +1,22 @@
+.spot {
+  display: grid;
+  place-items: center;
+  flex: 0 1 5rem;
+  min-width: 3.2rem;
+  height: 2rem;
+  padding: 0;
+  border: 1.5px dashed var(--input);
+  border-radius: 1rem;
+  color: var(--muted-foreground);
+  font-size: 0.85rem;
+  transition: background 0.15s, opacity 0.15s;
+}
+.spot:hover { border-color: var(--foreground) }
+.spot[data-call] {
+  border: none;
+  background: var(--call);
+  color: white;
+  font-weight: 600;
+  box-shadow: 0 1px 3px rgb(0 0 0 / 0.3);
+}
+.unrung { opacity: 0.4 }
