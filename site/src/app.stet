@@ -1,19 +1,22 @@
 // An editor for the calls in a piece of change ringing.
 import widgets/toasts
+import ./state/carrying
 import ./state/editor
 import ./views/masthead { Masthead }
 import ./views/timeline { Timeline }
 import ./views/toolbar { Toolbar }
+import ./views/tray { CallInHand }
 import ./views/verdict { Verdict }
 
 view Page() {
-  <div class="app">
+  <div class="app" on.keydown.escape={carrying.cancel()}>
     <Masthead/>
     <main>
       <Verdict ringing={editor.shown}/>
       <Toolbar/>
       <Timeline/>
     </main>
+    <CallInHand/>
     <toasts.ToastList/>
   </div>
 }

@@ -72,6 +72,10 @@ pub fn Method.allows(self, point: Int, call: Call) -> Bool {
     and @steps[run.first..run.last + 1].any(step => step.is_altered_by(call))
 }
 
+pub fn Method.has_point_for(self, call: Call) -> Bool {
+  @steps.any(step => step.is_altered_by(call))
+}
+
 // The whole lead, as it's rung if this call is made at every point.
 pub fn Method.changes(self, call: Call?) -> List<Change> {
   @steps.map(step => step.rung_with(call))

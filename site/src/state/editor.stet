@@ -10,7 +10,11 @@ var history = undo.History<Piece>.new()
 pub live can_undo = @history.can_undo()
 pub live can_redo = @history.can_redo()
 
-pub live shown = ring(@piece)
+// A piece that's shown in the real one's place for the moment, as during a drag.
+pub var trial: Piece? = none
+
+pub live actual = ring(@piece)
+pub live shown = if @trial is some(tried) { ring(tried) } else { @actual }
 
 // Both rows of each repeat, each with the number of a row that it's the same as.
 pub live twins = {
@@ -29,6 +33,8 @@ pub fn change(make_change: fn(edit Piece)) {
   make_change(edit edited)
   if edited != @piece { @history.record(replace(edit @piece, edited)) }
 }
+
+pub fn try_out(piece: Piece?) { @trial = piece }
 
 pub fn go_back() { @history.undo(edit @piece) }
 

@@ -7,6 +7,7 @@ path {
   transition: d 0.35s ease-out;
 }
 .treble { stroke: var(--brass); stroke-width: 1.5; opacity: 0.6 }
+.former { stroke: var(--blue-line); stroke-width: 1.5; stroke-dasharray: 2 4 }
 .trace { stroke: var(--blue-line); stroke-width: 5; opacity: 0.4 }
 
 rect { fill: transparent; transition: fill 0.25s }

@@ -1,5 +1,6 @@
 // Draws one lead as ringers' books do, with its rows running down and a line through one bell.
 import ../rules/ringing { Ringing, Span }
+import ../state/carrying
 import ../state/editor
 
 const row_height = 20
@@ -31,6 +32,9 @@ pub view LeadRows(lead: Int) {
 
   <svg width={@width} height={@height} viewBox="0 0 {@width} {@height}">
     <path class="treble" d={path_of(editor.shown, 1, @span)}/>
+    if carrying.held is not none and lead < editor.piece.leads {
+      <path class="former" d={path_of(editor.actual, @method.bells, editor.actual.span_of(lead))}/>
+    }
     <path class="trace" d={path_of(editor.shown, @method.bells, @span)}/>
     for spot in editor.shown.piece.spots_in(lead) key spot.point {
       y = (@method.points[spot.point].first + 1) * row_height

@@ -18,5 +18,9 @@
   color: white;
   font-weight: 600;
   box-shadow: 0 1px 3px rgb(0 0 0 / 0.3);
+  cursor: grab;
+  touch-action: none;
 }
+.spot.open:not([data-call]) { border-color: var(--blue-line); background: var(--selected) }
+.spot.aimed { outline: 3px solid var(--blue-line); outline-offset: 1px }
 .unrung { opacity: 0.4 }

@@ -1,8 +1,7 @@
 // The place under a lead where a call can go.
 import ../rules/piece { Spot }
+import ../state/carrying { Held, spot_id }
 import ../state/editor
-
-pub fn spot_id(spot: Spot) -> HtmlName { "spot-{spot.lead + 1}-{spot.point + 1}" }
 
 pub view SpotButton(spot: Spot) {
   live piece = editor.shown.piece
@@ -13,9 +12,16 @@ pub view SpotButton(spot: Spot) {
     id={spot_id(spot)}
     class="plain spot"
     class.unrung={@row > editor.shown.changes()}
+    class.open={carrying.can_land_on(spot)}
+    class.aimed={carrying.target == :spot(spot)}
     data-call={@call}
     aria-label="Row {@row}: {@call?.label else "no call"}"
-    on.click={editor.change(it => it.cycle(spot))}
+    on.pointerdown={
+      if @call is some(call) {
+        carrying.drag.begin(Held { call, from: spot }, event.handle, on_handle: true)
+      }
+    }
+    on.click={if carrying.held is none { editor.change(it => it.cycle(spot)) }}
     on.keydown={press(spot, event)}
   >
     if @call is some(made) { {made.label} } else { "+" }
@@ -23,7 +29,7 @@ pub view SpotButton(spot: Spot) {
 }
 
 fn press(spot: Spot, event: KeyEvent) {
-  if event.ctrl or event.meta or event.alt { return }
+  if event.ctrl or event.meta or event.alt or carrying.held is not none { return }
   match event.key {
     "ArrowLeft" => nudge(spot, -1)
     "ArrowRight" => nudge(spot, 1)

@@ -8,8 +8,8 @@
   overflow-anchor: none;
   user-select: none;
 }
-.track { display: flex; width: max-content; min-width: 100%; min-height: 100% }
-.track > * { flex: none }
+#leads { display: flex; width: max-content; min-height: 100% }
+#leads > * { flex: none }
 
 .lead { display: flex; flex-direction: column; box-shadow: inset -1px 0 var(--border) }
 header {

@@ -20,7 +20,7 @@ pub view Timeline() {
     tabindex="0"
     on.scroll={@scrolled = event.left.to_int_clamped(0, 1_000_000)}
   >
-    <div class="track">
+    <div id="leads">
       <div style.width="{@first_drawn * @width}px"></div>
       for lead in @first_drawn..@end_drawn { <Lead lead={lead}/> }
       <div style.width="{(editor.piece.leads - @end_drawn) * @width}px"></div>

@@ -3,9 +3,11 @@ import icons { Icon }
 import widgets/toasts
 import ../rules/piece { LeadCount, most_leads }
 import ../state/editor
+import ./tray { Tray }
 
 pub view Toolbar() {
   <div class="toolbar">
+    <Tray/>
     <LeadCounter/>
     <button
       class="ghost small"

@@ -1,0 +1,97 @@
+import test_tabs { BrowserTab, css, open_tab, wait }
+import ./reading { calls, row, verdict }
+
+with test_tabs
+
+fn carry(tab: BrowserTab, call: Str, over: Str) {
+  tab.hover(call)
+  tab.pointer_down()
+  tab.point_at(css(over), 40.0, 20.0)
+  tab.point_at(css(over), 42.0, 20.0)
+}
+
+test "the page shows what a drop would do, and the drop is one step to undo" {
+  tab = open_tab("/")
+  carry(tab, "Row 60: Single", "#lead-2")
+  expect calls(tab) == "BSBSPP" and row(tab, 24) == "132645" and tab.is_disabled("Undo")
+  tab.point_at(css("#lead-6"), 60.0, 100.0)
+  expect calls(tab) == "BPBSPS" and verdict(tab) == "Approved"
+  tab.pointer_up()
+  expect calls(tab) == "BPBSPS" and tab.count(css(".in-hand")) == 0
+  tab.click("Undo")
+  expect calls(tab) == "BPBSSP" and tab.is_disabled("Undo")
+}
+
+test "the bell's old path stays in view during a drag" {
+  tab = open_tab("/")
+  before = tab.attribute(css("#lead-3 .trace"), "d")
+  carry(tab, "Row 12: Bob", "#lead-2")
+  expect tab.attribute(css("#lead-3 .former"), "d") == before
+  tab.pointer_up()
+  expect tab.count(css(".former")) == 0
+}
+
+test "a call from the tray replaces the one that it lands on, and one from a lead trades places" {
+  tab = open_tab("/")
+  tab.drag("New single", css("#lead-1"))
+  expect calls(tab) == "SPBSSP"
+  tab.drag("Row 36: Bob", "Row 60: Single")
+  expect calls(tab) == "SPSSBP"
+}
+
+test "a call that's dropped on the tray is removed" {
+  tab = open_tab("/")
+  carry(tab, "Row 36: Bob", "#tray")
+  expect tab.texts(css("#tray-hint")) == ["Drop it here to remove it."]
+  tab.pointer_up()
+  expect calls(tab) == "BPPSSP"
+}
+
+test "a drop that's off the leads, or back where it began, changes nothing" {
+  tab = open_tab("/")
+  carry(tab, "Row 36: Bob", "#lead-2")
+  tab.point_at(css(".verdict"), 300.0, 10.0)
+  tab.pointer_up()
+  carry(tab, "Row 36: Bob", "#lead-2")
+  tab.point_at(css("#spot-3-1"), 20.0, 10.0)
+  tab.pointer_up()
+  carry(tab, "New bob", "#lead-6")
+  tab.point_at(css("#lead-6"), 160.0, 100.0)
+  tab.pointer_up()
+  expect calls(tab) == "BPBSSP" and tab.is_disabled("Undo")
+}
+
+test "Escape cancels a drag, and other keys don't edit during one" {
+  tab = open_tab("/")
+  carry(tab, "Row 60: Single", "#lead-2")
+  tab.press("delete")
+  tab.press("escape")
+  expect calls(tab) == "BPBSSP"
+  tab.point_at(css("#spot-5-1"), 20.0, 10.0)
+  tab.pointer_up()
+  expect calls(tab) == "BPBSSP" and tab.is_disabled("Undo")
+}
+
+test "a finger drags a call, and an interrupted touch drops nothing" {
+  tab = open_tab("/")
+  tab.finger_down("Row 60: Single", 20.0, 10.0)
+  tab.finger_move(css("#lead-6"), 60.0, 100.0)
+  expect verdict(tab) == "Approved"
+  tab.cancel_touch()
+  expect calls(tab) == "BPBSSP"
+  tab.finger_down("Row 60: Single", 20.0, 10.0)
+  tab.finger_move(css("#lead-6"), 60.0, 100.0)
+  tab.finger_up()
+  expect calls(tab) == "BPBSPS"
+}
+
+test "a call that's held at the edge scrolls the timeline to later leads" {
+  tab = open_tab("/")
+  tab.type("Leads", "16")
+  tab.press("enter")
+  carry(tab, "Row 12: Bob", "#lead-2")
+  tab.point_at(css("#timeline"), tab.bounding_box(css("#timeline")).width - 8.0, 150.0)
+  wait(4s)
+  tab.pointer_up()
+  expect calls(tab) == "PPBSSPPPPPPPPPPB"
+}
