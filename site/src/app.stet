@@ -3,6 +3,7 @@ import widgets/toasts
 import ./state/carrying
 import ./state/editor
 import ./views/masthead { Masthead }
+import ./views/overview { Overview }
 import ./views/timeline { Timeline }
 import ./views/toolbar { Toolbar }
 import ./views/tray { CallInHand }
@@ -13,6 +14,7 @@ view Page() {
     <Masthead/>
     <main>
       <Verdict ringing={editor.shown}/>
+      <Overview/>
       <Toolbar/>
       <Timeline/>
     </main>

@@ -2,14 +2,7 @@
 import ../rules/ringing { Ringing, Span }
 import ../state/carrying
 import ../state/editor
-
-const row_height = 20
-const place_width = 15
-
-// There's room on the left for a row's number, and on the right for that of its twin.
-const margin = 28
-
-pub fn lead_width(bells: Int) -> Int { 2 * margin + bells * place_width }
+import ../state/viewport { margin, place_width, row_height }
 
 fn x_of(place: Int) -> Int { margin + place * place_width + place_width / 2 }
 
@@ -27,7 +20,7 @@ fn path_of(ringing: Ringing, bell: Int, span: Span) -> Text {
 pub view LeadRows(lead: Int) {
   live method = editor.shown.piece.method
   live span = editor.shown.span_of(lead)
-  live width = lead_width(@method.bells)
+  live width = viewport.lead_width
   live height = (@method.steps.size + 1) * row_height
 
   <svg width={@width} height={@height} viewBox="0 0 {@width} {@height}">

@@ -16,7 +16,7 @@ header {
   display: flex;
   align-items: center;
   justify-content: center;
-  height: 1.9rem;
+  height: 30px;
   font: italic 0.9rem var(--font-heading);
   color: var(--muted-foreground);
 }

@@ -1,0 +1,28 @@
+.overview { padding: 0.3rem 16px; border-radius: var(--radius); background: var(--belfry) }
+
+svg { display: block; width: 100%; height: clamp(4.5rem, 13vh, 9rem); overflow: visible; cursor: pointer }
+path {
+  fill: none;
+  stroke-linejoin: round;
+  vector-effect: non-scaling-stroke;
+  transition: d 0.35s ease-out;
+}
+.thread { stroke-width: 1.2; opacity: 0.5 }
+.followed { stroke: #dcecff; stroke-width: 2.5 }
+.dense .followed { stroke-width: 0.6 }
+.arches { stroke: #ff7a70; stroke-width: 1.2; opacity: 0.85 }
+.homecoming { stroke: #6fe0a0; stroke-width: 2 }
+
+.marks { position: relative; height: 1.1rem }
+i {
+  position: absolute;
+  width: 1rem;
+  height: 1rem;
+  translate: -50%;
+  border-radius: 50%;
+  background: var(--call);
+  color: white;
+  font: 700 0.65rem / 1rem var(--font-sans);
+  text-align: center;
+}
+i:empty { width: 2px; border-radius: 0; filter: brightness(1.5) }

@@ -1,0 +1,87 @@
+// The whole piece in one strip: the bells' paths, the calls, and an arch between each two rows that
+// are the same. The drawing's x is the number of the row.
+import ../rules/ringing { Ringing }
+import ../state/editor
+import ../state/viewport
+
+const height = 112
+const arches_base = 36
+const first_place = 42
+const last_place = 104
+
+// Past these, more detail would only be a blur.
+const most_braided_rows = 400
+const most_points = 1200
+const most_arches = 150
+const most_lettered_leads = 48
+
+fn thread(ringing: Ringing, bell: Int) -> Text {
+  var points = List<Text>()
+  for number in 0..ringing.rows.size by ringing.rows.size.ceil_div(most_points) {
+    place = ringing.rows[number].place_of(bell)
+    y = first_place + place * (last_place - first_place) / (ringing.piece.method.bells - 1)
+    points.push("{number} {y}")
+  }
+
+  "M{points.join("L")}"
+}
+
+fn arches(ringing: Ringing) -> Text {
+  var path = ""
+  for index in 0..ringing.repeats.size by max(1, ringing.repeats.size.ceil_div(most_arches)) {
+    (first, again) = (ringing.repeats[index].first, ringing.repeats[index].again)
+    path.add("M{first} {arches_base}C{first} -6 {again} -6 {again} {arches_base}")
+  }
+
+  path
+}
+
+fn percent_at(row: Int) -> F64 { 100.0 * F64(row) / F64(editor.shown.changes()) }
+
+fn row_under(event: PointerEvent) -> Int {
+  last = editor.shown.changes()
+  (event.x / event.width * F64(last)).round().to_int_clamped(0, last)
+}
+
+pub view Overview() {
+  live ringing = editor.shown
+  live bells = @ringing.piece.method.bells
+
+  <section class="overview" aria-label="Overview">
+    <svg
+      viewBox="0 0 {@ringing.changes()} {height}"
+      preserveAspectRatio="none"
+      role="img"
+      aria-label="The paths of the bells through the whole piece"
+      class.dense={@ringing.rows.size > most_braided_rows}
+      on.click={viewport.reveal_row(row_under(event))}
+    >
+      <path class="arches" d={arches(@ringing)}/>
+      if @ringing.is_approved() {
+        <path
+          class="homecoming"
+          d="M0 {arches_base}C0 -6 {@ringing.changes()} -6 {@ringing.changes()} {arches_base}"
+        />
+      }
+      if @ringing.rows.size <= most_braided_rows {
+        for bell in 1..=@bells {
+          <path
+            class="thread"
+            stroke="hsl({40 + 300 * (bell - 1) / @bells} 70% 68%)"
+            d={thread(@ringing, bell)}
+          />
+        }
+      }
+      <path class="followed" d={thread(@ringing, @bells)}/>
+    </svg>
+    <div class="marks" aria-hidden="true">
+      for spot, call in @ringing.piece.calls key spot {
+        row = @ringing.piece.first_row_of(spot)
+        if row > @ringing.changes() { continue }
+        <i data-call={call} style.left="{percent_at(row)}%">
+          if @ringing.piece.leads <= most_lettered_leads { {call.letter} }
+        </i>
+      }
+    </div>
+  </section>
+}
