@@ -2,12 +2,16 @@
 import widgets/toasts
 import ./state/carrying
 import ./state/editor
+import ./state/speaker { Speaker, WebAudio }
 import ./views/masthead { Masthead }
 import ./views/overview { Overview }
 import ./views/timeline { Timeline }
 import ./views/toolbar { Toolbar }
+import ./views/transport { Transport }
 import ./views/tray { CallInHand }
 import ./views/verdict { Verdict }
+
+with Speaker = WebAudio {}
 
 view Page() {
   <div class="app" on.keydown.escape={carrying.cancel()}>
@@ -17,6 +21,7 @@ view Page() {
       <Overview/>
       <Toolbar/>
       <Timeline/>
+      <Transport/>
     </main>
     <CallInHand/>
     <toasts.ToastList/>

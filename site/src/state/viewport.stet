@@ -40,6 +40,8 @@ fn scroll_for(row: Int) -> (Int, Int) {
   )
 }
 
+pub fn shows_row(row: Int) -> Bool { scroll_for(row) == (@left, @top) }
+
 pub fn reveal_row(row: Int) {
   (x, y) = scroll_for(row)
   if (x, y) != (@left, @top) { Window.scroll("timeline", x, y) }

@@ -8,8 +8,13 @@ path {
 }
 .treble { stroke: var(--brass); stroke-width: 1.5; opacity: 0.6 }
 .former { stroke: var(--blue-line); stroke-width: 1.5; stroke-dasharray: 2 4 }
-.trace { stroke: var(--blue-line); stroke-width: 5; opacity: 0.4 }
+.trace { stroke: var(--blue-line); stroke-width: 4; opacity: 0.4 }
+.rung { stroke: var(--blue-line); stroke-width: 7; opacity: 0.35; transition: none }
+.tracer { fill: light-dark(#ffd970, #6b5210); stroke: var(--brass); transition: cx 0.15s, cy 0.15s }
 
+.line { cursor: pointer }
+.line:hover rect { stroke: var(--input) }
+.line.current rect { stroke: var(--brass); stroke-width: 1.5 }
 rect { fill: transparent; transition: fill 0.25s }
 text { font-family: var(--font-rows) }
 .bells { font-size: 13px; text-anchor: middle; fill: var(--foreground) }

@@ -2,6 +2,7 @@
 import ../rules/ringing { Ringing, Span }
 import ../state/carrying
 import ../state/editor
+import ../state/player
 import ../state/viewport { margin, place_width, row_height }
 
 fn x_of(place: Int) -> Int { margin + place * place_width + place_width / 2 }
@@ -20,15 +21,23 @@ fn path_of(ringing: Ringing, bell: Int, span: Span) -> Text {
 pub view LeadRows(lead: Int) {
   live method = editor.shown.piece.method
   live span = editor.shown.span_of(lead)
+  live rung_to = player.row.clamp(@span.first, @span.last)
   live width = viewport.lead_width
   live height = (@method.steps.size + 1) * row_height
 
   <svg width={@width} height={@height} viewBox="0 0 {@width} {@height}">
     <path class="treble" d={path_of(editor.shown, 1, @span)}/>
     if carrying.held is not none and lead < editor.piece.leads {
-      <path class="former" d={path_of(editor.actual, @method.bells, editor.actual.span_of(lead))}/>
+      <path class="former" d={path_of(editor.actual, player.bell, editor.actual.span_of(lead))}/>
     }
-    <path class="trace" d={path_of(editor.shown, @method.bells, @span)}/>
+    <path class="trace" d={path_of(editor.shown, player.bell, @span)}/>
+    if @rung_to > @span.first {
+      <path class="rung" d={path_of(editor.shown, player.bell, Span { ..@span, last: @rung_to })}/>
+    }
+    if @span.has(player.row) and editor.shown.lead_of(player.row) == lead {
+      place = editor.shown.rows[player.row].place_of(player.bell)
+      <circle class="tracer" cx={x_of(place)} cy={y_of(player.row - @span.first)} r="8.5"/>
+    }
     for spot in editor.shown.piece.spots_in(lead) key spot.point {
       y = (@method.points[spot.point].first + 1) * row_height
       <line data-call={editor.shown.piece.call_at(spot)} x1="6" x2={@width - 6} y1={y} y2={y}/>
@@ -51,6 +60,8 @@ view RowLine(number: Int, line: Int, width: Int) {
     class.carried={@is_carried}
     class.repeated={@twin is not none}
     class.home={@is_home}
+    class.current={number == player.row and not @is_carried}
+    on.click={player.cue(number)}
     id={if @is_carried { none } else { some("row-{number}") }}
     transform="translate(0 {line * row_height})"
   >

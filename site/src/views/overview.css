@@ -1,7 +1,7 @@
 .overview { padding: 0.3rem 16px; border-radius: var(--radius); background: var(--belfry) }
 
 svg { display: block; width: 100%; height: clamp(4.5rem, 13vh, 9rem); overflow: visible; cursor: pointer }
-path {
+path, line {
   fill: none;
   stroke-linejoin: round;
   vector-effect: non-scaling-stroke;
@@ -11,6 +11,7 @@ path {
 .followed { stroke: #dcecff; stroke-width: 2.5 }
 .dense .followed { stroke-width: 0.6 }
 .arches { stroke: #ff7a70; stroke-width: 1.2; opacity: 0.85 }
+.playhead { stroke: #f2c75c; stroke-width: 2 }
 .homecoming { stroke: #6fe0a0; stroke-width: 2 }
 
 .marks { position: relative; height: 1.1rem }

@@ -2,7 +2,7 @@
 // are the same. The drawing's x is the number of the row.
 import ../rules/ringing { Ringing }
 import ../state/editor
-import ../state/viewport
+import ../state/player
 
 const height = 112
 const arches_base = 36
@@ -46,6 +46,7 @@ fn row_under(event: PointerEvent) -> Int {
 pub view Overview() {
   live ringing = editor.shown
   live bells = @ringing.piece.method.bells
+  live playhead = min(player.row, @ringing.changes())
 
   <section class="overview" aria-label="Overview">
     <svg
@@ -54,7 +55,7 @@ pub view Overview() {
       role="img"
       aria-label="The paths of the bells through the whole piece"
       class.dense={@ringing.rows.size > most_braided_rows}
-      on.click={viewport.reveal_row(row_under(event))}
+      on.click={player.cue(row_under(event))}
     >
       <path class="arches" d={arches(@ringing)}/>
       if @ringing.is_approved() {
@@ -72,7 +73,8 @@ pub view Overview() {
           />
         }
       }
-      <path class="followed" d={thread(@ringing, @bells)}/>
+      <path class="followed" d={thread(@ringing, player.bell)}/>
+      <line class="playhead" x1={@playhead} x2={@playhead} y1="0" y2={height}/>
     </svg>
     <div class="marks" aria-hidden="true">
       for spot, call in @ringing.piece.calls key spot {

@@ -1,0 +1,77 @@
+// Playback, which rings the piece as it stands and so follows edits while it plays.
+import ../rules/striking
+import ./editor
+import ./speaker { Speaker }
+import ./viewport
+
+// Each blow is handed to the speaker this far ahead, so that a late timer doesn't upset the beat.
+const head_start = 60ms
+
+pub var is_playing = false
+pub var rows_a_minute = 40
+
+// The bell that struck last.
+pub var sounding: Int? = none
+
+var cued_row = 0
+var chosen_bell: Int? = none
+
+// An edit can take away the row or the bell that was chosen.
+pub live row = min(@cued_row, editor.actual.changes())
+pub live bell = min(@chosen_bell else editor.piece.method.bells, editor.piece.method.bells)
+
+// Counts the times that a person has moved the playhead, since the row then starts afresh.
+var cues = 0
+
+pub fn follow(bell: Int) { @chosen_bell = bell }
+
+pub fn set_pace(rows_a_minute: Int) { @rows_a_minute = rows_a_minute }
+
+pub fn cue(row: Int) {
+  @cued_row = row
+  @cues += 1
+  viewport.reveal_row(@row)
+}
+
+pub fn play_or_pause() {
+  if @is_playing { return pause() }
+  Speaker.wake()
+  cue(if @row == editor.actual.changes() { 0 } else { @row })
+  @is_playing = true
+}
+
+fn pause() { (@is_playing, @sounding) = (false, none) }
+
+task play {
+  run while @is_playing
+  restart on @cues
+
+  var due = Clock.monotonic()
+  loop {
+    await ring_row(edit due)
+    if @row == editor.actual.changes() { return pause() }
+    move_on(@row + 1)
+  }
+}
+
+fn ring_row(edit due: MonotonicTime) {
+  bells = editor.piece.method.bells
+  blows = striking.blows_of(editor.actual.rows[@row])
+  for place, bell in blows {
+    // After a long stall, carry on from now and don't rush to catch up.
+    now = Clock.monotonic()
+    if now - due > head_start { due = now }
+    Speaker.strike(striking.frequency_of(bell, bells), head_start - (now - due))
+    @sounding = bell
+    beats = if place == blows.size - 1 and striking.has_gap_after(@row) { 2 } else { 1 }
+    due += 1m * beats / (@rows_a_minute * blows.size)
+    await sleep(due - now)
+  }
+}
+
+// The timeline keeps up with the playhead, unless the person has scrolled off to look elsewhere.
+fn move_on(row: Int) {
+  is_watched = viewport.shows_row(@row)
+  @cued_row = row
+  if is_watched and editor.trial is none { viewport.reveal_row(row) }
+}
