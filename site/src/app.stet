@@ -2,7 +2,9 @@
 import widgets/toasts
 import ./state/carrying
 import ./state/editor
+import ./state/practice
 import ./state/speaker { Speaker, WebAudio }
+import ./views/loop_bar { LoopBar }
 import ./views/masthead { Masthead }
 import ./views/overview { Overview }
 import ./views/timeline { Timeline }
@@ -19,6 +21,7 @@ view Page() {
     <main>
       <Verdict ringing={editor.shown}/>
       <Overview/>
+      if practice.span is some(span) { <LoopBar span={span}/> }
       <Toolbar/>
       <Timeline/>
       <Transport/>

@@ -48,7 +48,7 @@ test "a length that can't be is refused" {
     expect tab.value("Leads") == "6" and calls(tab) == "BPBSSP"
   }
 
-  expect tab.is_visible("A piece has from 1 to 600 leads.")
+  expect tab.is_visible("Leads has to be a number from 1 to 600.")
 }
 
 test "each edit can be undone and redone" {

@@ -1,6 +1,8 @@
 // Playback, which rings the piece as it stands and so follows edits while it plays.
+import ../rules/loops { next_row }
 import ../rules/striking
 import ./editor
+import ./practice
 import ./speaker { Speaker }
 import ./viewport
 
@@ -36,8 +38,33 @@ pub fn cue(row: Int) {
 pub fn play_or_pause() {
   if @is_playing { return pause() }
   Speaker.wake()
-  cue(if @row == editor.actual.changes() { 0 } else { @row })
+  cue(row_to_start_at())
   @is_playing = true
+}
+
+fn row_to_start_at() -> Int {
+  match practice.span {
+    some(span) => if span.has(@row) { @row } else { span.first }
+    none => if @row == editor.actual.changes() { 0 } else { @row }
+  }
+}
+
+pub fn rewind() { cue(practice.span?.first else 0) }
+
+pub fn loop_lead(lead: Int) {
+  span = editor.actual.span_of(lead)
+  practice.start(span.first, span.last)
+  cue(span.first)
+}
+
+// A new loop begins as the lead that the playhead is in.
+pub fn switch_loop() {
+  if practice.is_on { practice.stop() } else { loop_lead(editor.actual.lead_of(@row)) }
+}
+
+// A plain click on a row moves the playhead there, and a shift-click loops from the playhead to it.
+pub fn pick_row(row: Int, extends: Bool) {
+  if extends { practice.start(@row, row) } else { cue(row) }
 }
 
 fn pause() { (@is_playing, @sounding) = (false, none) }
@@ -49,8 +76,8 @@ task play {
   var due = Clock.monotonic()
   loop {
     await ring_row(edit due)
-    if @row == editor.actual.changes() { return pause() }
-    move_on(@row + 1)
+    next = next_row(@row, editor.actual.changes(), practice.span) else return pause()
+    move_on(next)
   }
 }
 
@@ -61,7 +88,10 @@ fn ring_row(edit due: MonotonicTime) {
     // After a long stall, carry on from now and don't rush to catch up.
     now = Clock.monotonic()
     if now - due > head_start { due = now }
-    Speaker.strike(striking.frequency_of(bell, bells), head_start - (now - due))
+    if not (practice.is_bell_silent and bell == @bell) {
+      Speaker.strike(striking.frequency_of(bell, bells), head_start - (now - due))
+    }
+
     @sounding = bell
     beats = if place == blows.size - 1 and striking.has_gap_after(@row) { 2 } else { 1 }
     due += 1m * beats / (@rows_a_minute * blows.size)

@@ -22,6 +22,8 @@ text { font-family: var(--font-rows) }
 .twin { font-size: 9px; fill: var(--destructive) }
 .carried text { opacity: 0.45 }
 
+.looped rect { fill: color-mix(in srgb, var(--brass) 16%, transparent) }
+.looped .count { fill: var(--foreground); font-weight: 700 }
 .repeated rect { fill: color-mix(in srgb, var(--destructive) 12%, transparent) }
 .repeated .bells { fill: var(--destructive); font-weight: 700 }
 .home rect { fill: color-mix(in srgb, var(--success) 18%, transparent) }

@@ -3,6 +3,7 @@ import ../rules/ringing { Ringing, Span }
 import ../state/carrying
 import ../state/editor
 import ../state/player
+import ../state/practice
 import ../state/viewport { margin, place_width, row_height }
 
 fn x_of(place: Int) -> Int { margin + place * place_width + place_width / 2 }
@@ -61,7 +62,8 @@ view RowLine(number: Int, line: Int, width: Int) {
     class.repeated={@twin is not none}
     class.home={@is_home}
     class.current={number == player.row and not @is_carried}
-    on.click={player.cue(number)}
+    class.looped={practice.span is some(span) and span.has(number) and not @is_carried}
+    on.click={player.pick_row(number, event.shift)}
     id={if @is_carried { none } else { some("row-{number}") }}
     transform="translate(0 {line * row_height})"
   >

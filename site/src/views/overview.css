@@ -12,6 +12,7 @@ path, line {
 .dense .followed { stroke-width: 0.6 }
 .arches { stroke: #ff7a70; stroke-width: 1.2; opacity: 0.85 }
 .playhead { stroke: #f2c75c; stroke-width: 2 }
+.loop { fill: #f2c75c; opacity: 0.18 }
 .homecoming { stroke: #6fe0a0; stroke-width: 2 }
 
 .marks { position: relative; height: 1.1rem }

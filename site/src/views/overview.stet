@@ -3,6 +3,7 @@
 import ../rules/ringing { Ringing }
 import ../state/editor
 import ../state/player
+import ../state/practice
 
 const height = 112
 const arches_base = 36
@@ -55,8 +56,12 @@ pub view Overview() {
       role="img"
       aria-label="The paths of the bells through the whole piece"
       class.dense={@ringing.rows.size > most_braided_rows}
-      on.click={player.cue(row_under(event))}
+      on.click={player.pick_row(row_under(event), event.shift)}
     >
+      if practice.span is some(span) {
+        last = min(span.last, @ringing.changes())
+        <rect class="loop" x={span.first} width={max(0, last - span.first)} height={height}/>
+      }
       <path class="arches" d={arches(@ringing)}/>
       if @ringing.is_approved() {
         <path

@@ -20,6 +20,8 @@ header {
   font: italic 0.9rem var(--font-heading);
   color: var(--muted-foreground);
 }
+header button { display: grid; place-items: center; width: 1.6rem; height: 1.6rem; margin-right: -1rem; font-size: 0.7rem; opacity: 0.6 }
+header button:hover { opacity: 1 }
 
 /* The calls stay in view while a long lead scrolls behind them. */
 footer {

@@ -1,5 +1,7 @@
 // The leads side by side, in the order that they're rung.
+import icons { Icon }
 import ../state/editor
+import ../state/player
 import ../state/viewport
 import ./lead { LeadRows }
 import ./spot { SpotButton }
@@ -16,7 +18,12 @@ pub view Timeline() {
 
 view Lead(lead: Int) {
   <div class="lead" id="lead-{lead + 1}" style.width="{viewport.lead_width}px">
-    <header>"Lead {lead + 1}"</header>
+    <header>
+      "Lead {lead + 1}"
+      <button class="plain" aria-label="Loop lead {lead + 1}" on.click={player.loop_lead(lead)}>
+        <Icon name={icons.repeat}/>
+      </button>
+    </header>
     <LeadRows lead={lead}/>
     <footer>
       for spot in editor.shown.piece.spots_in(lead) key spot.point { <SpotButton spot={spot}/> }

@@ -1,8 +1,8 @@
 // The controls above the timeline.
 import icons { Icon }
-import widgets/toasts
 import ../rules/piece { LeadCount, most_leads }
 import ../state/editor
+import ./number_field { NumberField }
 import ./tray { Tray }
 
 pub view Toolbar() {
@@ -21,23 +21,8 @@ pub view Toolbar() {
 
 view LeadCounter() {
   live leads = editor.piece.leads
-  var typed = ""
 
-  task follow_piece {
-    restart on @leads
-
-    @typed = "{@leads}"
-  }
-
-  fn set_leads(wanted: Int?) {
-    if LeadCount.of(wanted else 0) is some(count) {
-      editor.change(it => it.set_leads(count))
-    } else {
-      toasts.show("A piece has from 1 to {most_leads} leads.", kind: :warning)
-    }
-
-    @typed = "{editor.piece.leads}"
-  }
+  fn set_leads(count: LeadCount) { editor.change(it => it.set_leads(count)) }
 
   <div class="counter" role="group" aria-label="Length">
     <button
@@ -48,15 +33,16 @@ view LeadCounter() {
     >
       <Icon name={icons.minus}/>
     </button>
-    <label>
-      <input
-        inputmode="numeric"
-        aria-label="Leads"
-        value={edit @typed}
-        on.change={set_leads(@typed.trim().to_int())}
-      />
+    <NumberField
+      label="Leads"
+      number={@leads}
+      least={1}
+      most={most_leads}
+      on.enter={set_leads(value)}
+    />
+    <span>
       if @leads == 1 { "lead" } else { "leads" }
-    </label>
+    </span>
     <button
       class="icon small"
       aria-label="Add a lead"

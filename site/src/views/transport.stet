@@ -4,6 +4,7 @@ import ../rules/row { symbol }
 import ../rules/striking
 import ../state/editor
 import ../state/player
+import ../state/practice
 
 pub view Transport() {
   <section class="transport" aria-label="Playback">
@@ -12,8 +13,12 @@ pub view Transport() {
         <Icon name={if player.is_playing { icons.pause } else { icons.play }}/>
         if player.is_playing { "Pause" } else { "Play" }
       </button>
-      <button class="ghost icon" aria-label="Back to the start" on.click={player.cue(0)}>
+      <button class="ghost icon" aria-label="Back to the start" on.click={player.rewind()}>
         <Icon name={icons.skip_back}/>
+      </button>
+      <button class="ghost" aria-pressed={practice.is_on} on.click={player.switch_loop()}>
+        <Icon name={icons.repeat}/>
+        "Loop"
       </button>
     </div>
     <Bells/>
@@ -66,7 +71,9 @@ view Readout() {
     if player.is_playing {
       if striking.call_in_the_air(editor.actual, player.row) is some(call) {
         <q data-call={call}>"{call.label}!"</q>
-      } else if player.row >= editor.actual.changes() - 1 and editor.actual.comes_home() {
+      } else if player.row >= editor.actual.changes() - 1
+          and editor.actual.comes_home()
+          and not practice.is_on {
         <q>"That's all!"</q>
       }
     }

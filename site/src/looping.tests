@@ -1,0 +1,67 @@
+import test_tabs { BrowserTab, css, open_tab, wait }
+import ./reading { Silence, heard }
+import ./state/speaker { Speaker }
+
+with test_tabs, Speaker = Silence {}
+
+fn looped(tab: BrowserTab) -> (Text, Text) { (tab.value("First row"), tab.value("Last row")) }
+
+fn enter(tab: BrowserTab, field: Str, text: Str) {
+  tab.type(field, text)
+  tab.press("enter")
+}
+
+test "a loop rings its rows over and over, until it's switched off" {
+  tab = open_tab("/")
+  tab.click("Loop")
+  expect looped(tab) == ("0", "12")
+  enter(tab, "First row", "1")
+  enter(tab, "Last row", "2")
+  expect tab.texts(css(".looped .count")) == ["1", "2"]
+  tab.click("Play")
+  wait(6100ms)
+  expect heard() == ("214365" + "241635").repeat(2)
+  tab.click("Loop")
+  wait(1800ms)
+  expect heard().ends_with("241635" + "426153") and tab.count(css(".looped")) == 0
+}
+
+test "a lead, a shift-click and the slider each set the loop" {
+  tab = open_tab("/")
+  tab.click("Loop lead 3")
+  expect looped(tab) == ("24", "36") and tab.texts(css("#position")) == ["Row 24 of 72"]
+  tab.click(css("#row-30"))
+  tab.key_down("shift")
+  tab.click(css("#row-17"))
+  tab.key_up("shift")
+  expect looped(tab) == ("17", "30")
+  tab.type("End of the loop", "50")
+  expect looped(tab) == ("17", "50")
+  expect tab.attribute(css(".loop"), "x") == "17" and tab.attribute(css(".loop"), "width") == "33"
+}
+
+test "a loop stays within the piece, and its ends never cross" {
+  tab = open_tab("/")
+  tab.click("Loop lead 6")
+  enter(tab, "Last row", "99")
+  expect looped(tab) == ("60", "72")
+  enter(tab, "Last row", "55")
+  expect looped(tab) == ("55", "55")
+  enter(tab, "Last row", "70")
+  tab.click("Remove the last lead")
+  expect looped(tab) == ("55", "60")
+  tab.click("Remove the last lead")
+  tab.click("Play")
+  wait(2900ms)
+  expect looped(tab) == ("48", "48") and heard().starts_with("163524" + "16352")
+}
+
+test "the traced bell can be left silent" {
+  tab = open_tab("/")
+  tab.click("Trace bell 4")
+  tab.click("Loop")
+  tab.click("Leave bell 4 silent, to ring it yourself")
+  tab.click("Play")
+  wait(3100ms)
+  expect heard() == "12356" + "21365"
+}

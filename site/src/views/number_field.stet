@@ -1,0 +1,25 @@
+import widgets/toasts
+
+// A field for a whole number, which takes effect on Enter or when the focus leaves. It goes back to
+// the number that's in force if what was typed is refused.
+pub view NumberField(label: Str, number: Int, least: Int, most: Int, on.enter: Int) {
+  var typed: Text? = none
+
+  fn finish() {
+    text = replace(edit @typed, none) else return
+    if text.trim().to_int() is some(wanted) and least <= wanted <= most {
+      on.enter(wanted)
+    } else {
+      toasts.show("{label} has to be a number from {least} to {most}.", kind: :warning)
+    }
+  }
+
+  <input
+    inputmode="numeric"
+    aria-label={label}
+    value={@typed else "{number}"}
+    on.input={@typed = value}
+    on.change={finish()}
+    on.blur={finish()}
+  />
+}
