@@ -53,7 +53,8 @@ pub fn Piece.place(edit self, spot: Spot, call: Call) {
 
 pub fn Piece.clear(edit self, spot: Spot) { _ = @calls.swap_remove(spot) }
 
-pub fn Piece.clear_all(edit self) { @calls.clear() }
+// Takes the calls out of this lead and all the later ones.
+pub fn Piece.clear_from(edit self, lead: Int) { @calls.retain((spot, _) => spot.lead < lead) }
 
 // Steps through the calls that the spot allows, and then back to none.
 pub fn Piece.cycle(edit self, spot: Spot) {
@@ -103,7 +104,7 @@ pub fn Piece.next_move(self, from: Spot, direction: Int) -> Spot? {
 
 // Adds plain leads at the end, or takes leads off along with their calls.
 pub fn Piece.set_leads(edit self, leads: LeadCount) {
-  @calls.retain((spot, _) => spot.lead < leads)
+  @clear_from(leads)
   @leads = leads
 }
 

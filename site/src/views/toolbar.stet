@@ -12,7 +12,7 @@ pub view Toolbar() {
     <button
       class="ghost small"
       disabled={editor.piece.calls.is_empty()}
-      on.click={editor.change(it => it.clear_all())}
+      on.click={editor.change(it => it.clear_from(0))}
     >
       "Clear calls"
     </button>

@@ -1,0 +1,78 @@
+// Suggests short ways to finish a piece so that it's approved.
+import ./piece { LeadCount, Piece, Spot }
+import ./ringing { Ringing, ring }
+import ./search { Route, Search }
+
+const most_suggested = 4
+
+// If there's no way home from the last true lead, these many are given up, in turn.
+const leads_to_give_up = [0, 1, 2, 3, 4, 6, 8, 12]
+
+// `piece` is the whole of the finished piece, whose first `kept` leads are the original's.
+pub type Ending { pub readonly piece: Piece, pub readonly kept: Int, pub readonly changes: Int }
+  claim ring(@piece).is_approved() and @changes == ring(@piece).changes()
+
+// The ending has the same method, and leaves alone the calls in the leads that it says it keeps.
+spec fn carries_on(ending: Ending, original: Piece) -> Bool {
+  ending.piece.method == original.method
+    and ending.kept <= ending.piece.leads
+    and every spot: Spot {
+      spot.lead >= ending.kept or ending.piece.call_at(spot) == original.call_at(spot)
+    }
+}
+
+// The shortest come first, and then those with the fewest calls. An approved piece gets none.
+pub fn suggest_endings(piece: Piece) -> List<Ending> {
+  claim every ending in result { carries_on(ending, piece) }
+
+  ringing = ring(piece)
+  if ringing.is_approved() { return [] }
+  var endings = List<Ending>()
+  for (kept, route) in propose(ringing) {
+    if finish(piece, kept, route) is some(ending) { endings.push(ending) }
+  }
+
+  endings.sort_by(ending => (ending.changes, ending.piece.calls.size))
+  endings.truncate(most_suggested)
+  endings
+}
+
+// Each proposal is a number of leads to keep, and a route to follow them.
+fn propose(ringing: Ringing) -> List<(Int, Route)> {
+  first_repeat = ringing.repeats.first()
+  true_leads = if first_repeat is some(repeat) {
+    ringing.lead_of(repeat.again)
+  } else {
+    ringing.piece.leads
+  }
+
+  // If the first repeat is of the opening row, the piece was finished there and only needs to stop.
+  if first_repeat?.first == 0 { return [(true_leads + 1, [])] }
+
+  var search = Search(ringing.piece.method)
+  for given_up in leads_to_give_up {
+    kept = max(0, true_leads - given_up)
+    last_row = min(kept * ringing.piece.method.steps.size, ringing.changes())
+    routes = search.routes_after(ringing.rows[..last_row + 1])
+    if not routes.is_empty() or kept == 0 { return routes.map(route => (kept, route)) }
+  }
+
+  []
+}
+
+fn finish(original: Piece, kept: Int, route: Route) -> Ending? {
+  claim if result is some(ending) { carries_on(ending, original) }
+
+  var piece = copy original
+  piece.set_leads(try LeadCount.of(kept + route.size))
+  piece.clear_from(kept)
+  for offset, calls in route {
+    for point, call in calls {
+      if call is some(made) { piece.place(Spot { lead: kept + offset, point }, made) }
+    }
+  }
+
+  ringing = ring(piece)
+  if not ringing.is_approved() { return none }
+  Ending { piece, kept, changes: ringing.changes() }
+}

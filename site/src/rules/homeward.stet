@@ -1,0 +1,98 @@
+// A map of the way home: how many leads it takes at least to get to rounds from a given order. It
+// ignores repeated rows, so a real ending may need more, but never fewer.
+import ./method { Call, Method }
+import ./piece { Piece, Spot }
+import ./ringing { ring }
+
+// The search is over bare lists, which give each place's bell, counted from 0.
+pub type Order = List<Int>
+
+// The map covers all of the usual methods on up to eight bells, and the last few leads on more.
+const most_mapped = 20_000
+
+// With many call points in a lead, the ways to call it would be too many to try.
+const most_calls_a_lead = 2
+const most_kinds = 40
+
+// One way to call a lead. `shuffles` has each of its rows, as they come when it starts from rounds.
+pub data LeadKind { calls: List<Call?>, shuffles: List<Order> }
+
+pub fn kinds_of_lead(method: Method) -> List<LeadKind> {
+  var choices: List<List<Call?>> = [List.filled(method.points.size, none)]
+  for point in 0..method.points.size {
+    for calls in choices.filter(calls => calls.count(it => it is not none) < most_calls_a_lead) {
+      for call in Call.all.filter(call => method.allows(point, call)) {
+        var more = copy calls
+        more[point] = call
+        if choices.size < most_kinds { choices.push(more) }
+      }
+    }
+  }
+
+  choices.map(calls => LeadKind { calls, shuffles: shuffles_of(method, calls) })
+}
+
+fn shuffles_of(method: Method, calls: [Call?]) -> List<Order> {
+  // With a second lead to follow, the first isn't cut short if it passes through rounds.
+  var piece = Piece.plain("", method, 2)
+  for point, call in calls {
+    if call is some(made) { piece.place(Spot { lead: 0, point }, made) }
+  }
+
+  ring(piece).rows[1..method.steps.size + 1].map(row => row.bells.map(bell => bell - 1))
+}
+
+pub fn LeadKind.whole(self) -> [Int] { @shuffles[@shuffles.size - 1] }
+
+pub fn shuffled(order: [Int], shuffle: [Int]) -> Order { shuffle.map(place => order[place]) }
+
+// The order that the shuffle turns into this one.
+fn unshuffled(order: [Int], shuffle: [Int]) -> Order {
+  var before = order.list()
+  for place, source in shuffle { before[source] = order[place] }
+
+  before
+}
+
+// A number that stands for just this order.
+pub fn key_of(order: [Int]) -> Int {
+  var key = 0
+  for bell in order { key = key * order.size + bell }
+
+  key
+}
+
+// `beyond` is the least for any order that isn't listed, or none if those can't get home at all.
+pub type Distances { leads: Map<Int, Int>, beyond: Int? }
+
+pub fn Distances.from(self, order: [Int]) -> Int? {
+  if @leads.get(key_of(order)) is some(leads) { leads } else { @beyond }
+}
+
+// Works back from rounds, a lead at a time.
+pub fn map_the_way_home(kinds: [LeadKind]) -> Distances {
+  var leads = Map<Int, Int>(), reached = last_leads(kinds), distance = 1
+  while not reached.is_empty() {
+    if leads.size + reached.size > most_mapped { return Distances { leads, beyond: distance } }
+    var further = List<Order>()
+    for order in reached {
+      if leads.has(key_of(order)) { continue }
+      leads[key_of(order)] = distance
+      for kind in kinds { further.push(unshuffled(order, kind.whole())) }
+    }
+
+    reached = further.filter(order => not leads.has(key_of(order)))
+    distance += 1
+  }
+
+  Distances { leads, beyond: none }
+}
+
+// The orders from which rounds comes at some row of the next lead. A bell that ends every lead
+// where it began, as the treble usually does, rules out those that have it elsewhere.
+fn last_leads(kinds: [LeadKind]) -> List<Order> {
+  rounds = kinds[0].whole().sorted()
+  fixed = rounds.filter(place => kinds.all(kind => kind.whole()[place] == place))
+  orders = kinds.flat_map(kind => kind.shuffles.map(shuffle => unshuffled(rounds, shuffle)))
+  orders.filter(order => fixed.all(place => order[place] == place))
+}
