@@ -40,3 +40,15 @@ body { background: var(--paper) }
 @media (prefers-reduced-motion: reduce) {
   * { animation: none !important; transition: none !important }
 }
+
+.side-panel {
+  grid-area: side;
+  width: 23rem;
+  padding: 0.5rem 1rem 1rem;
+  overflow-y: auto;
+  border-inline-start: 1px solid var(--border);
+  background: var(--card);
+}
+.side-panel section { display: grid; grid-template-columns: minmax(0, 1fr); gap: 0.5rem; margin-top: 1rem }
+.side-panel h3 { margin: 0; font: 700 1.1rem var(--font-heading) }
+.side-panel p { margin: 0; color: var(--muted-foreground); font-size: 0.85rem; line-height: 1.4 }

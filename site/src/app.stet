@@ -4,6 +4,7 @@ import ./state/carrying
 import ./state/editor
 import ./state/practice
 import ./state/speaker { Speaker, WebAudio }
+import ./views/check { Check }
 import ./views/loop_bar { LoopBar }
 import ./views/masthead { Masthead }
 import ./views/overview { Overview }
@@ -26,6 +27,7 @@ view Page() {
       <Timeline/>
       <Transport/>
     </main>
+    <aside class="side-panel"><Check/></aside>
     <CallInHand/>
     <toasts.ToastList/>
   </div>

@@ -42,3 +42,35 @@ pub fn find_repeats(rows: [Row]) -> List<Repeat> {
 
   repeats
 }
+
+// A stretch of rows that repeats an earlier stretch, forward or backward. `from` is its first
+// repeat and `to` its last.
+pub data Stretch { from: Repeat, to: Repeat }
+
+pub fn Stretch.is_backward(self) -> Bool { @to.first < @from.first }
+
+fn Stretch.goes_on_with(self, next: Repeat) -> Bool {
+  step = Int(next.first) - @to.first
+  next.again == @to.again + 1 and step.abs() == 1 and (@from == @to or @is_backward() == (step < 0))
+}
+
+pub fn stretches_of(repeats: [Repeat]) -> List<Stretch> {
+  var stretches = List<Stretch>()
+  for repeat in repeats {
+    if edit stretches.last() is some(stretch) and stretch.goes_on_with(repeat) {
+      stretch.to = repeat
+    } else {
+      stretches.push(Stretch { from: repeat, to: repeat })
+    }
+  }
+
+  stretches
+}
+
+test "a stretch ends at a gap, a jump or a turn" {
+  pairs = [(1, 20), (2, 21), (1, 22), (9, 23), (8, 24), (7, 25), (6, 27)]
+  stretches = stretches_of(pairs.map(((first, again)) => Repeat { first, again }))
+  expect stretches.map(it => (it.from.again, it.to.again))
+    == [(20, 21), (22, 22), (23, 25), (27, 27)]
+  expect stretches.map(it => it.is_backward()) == [false, false, true, false]
+}

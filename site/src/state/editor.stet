@@ -31,11 +31,18 @@ pub live twins = {
 pub fn change(make_change: fn(edit Piece)) {
   var edited = copy @piece
   make_change(edit edited)
+  @trial = none
   if edited != @piece { @history.record(replace(edit @piece, edited)) }
 }
 
 pub fn try_out(piece: Piece?) { @trial = piece }
 
-pub fn go_back() { @history.undo(edit @piece) }
+pub fn go_back() {
+  @trial = none
+  @history.undo(edit @piece)
+}
 
-pub fn go_forward() { @history.redo(edit @piece) }
+pub fn go_forward() {
+  @trial = none
+  @history.redo(edit @piece)
+}

@@ -27,22 +27,35 @@ pub fn note_scroll(event: ScrollEvent) { (@left, @top) = (pixels(event.left), pi
 
 fn pixels(distance: F64) -> Int { distance.to_int_clamped(0, 1_000_000) }
 
-// Where to scroll so that this row shows. Each way, that's where we are now if it shows already.
-fn scroll_for(row: Int) -> (Int, Int) {
-  box = page.rect("#timeline") else return (@left, @top)
-  (width, height) = (pixels(box.width), pixels(box.height) - calls_height)
-  lead = editor.shown.lead_of(row)
-  x = lead * @lead_width
-  y = heading_height + (row - editor.shown.span_of(lead).first) * row_height
-  (
-    if @left <= x <= @left + width - @lead_width { @left } else { max(0, x - @lead_width / 2) },
-    if @top <= y <= @top + height - row_height { @top } else { max(0, y - height / 3) },
-  )
+fn size() -> (Int, Int) {
+  box = page.rect("#timeline") else return (0, 0)
+  (pixels(box.width), pixels(box.height))
 }
 
-pub fn shows_row(row: Int) -> Bool { scroll_for(row) == (@left, @top) }
+fn corner_of(row: Int) -> (Int, Int) {
+  lead = editor.shown.lead_of(row)
+  (lead * @lead_width, heading_height + (row - editor.shown.span_of(lead).first) * row_height)
+}
 
+// Whether any of the row is within the timeline's frame.
+pub fn shows_row(row: Int) -> Bool {
+  ((x, y), (width, height)) = (corner_of(row), size())
+  @left - @lead_width < x < @left + width and @top - row_height < y < @top + height
+}
+
+// Scrolls only the way that it has to, so that the whole row shows clear of the calls.
 pub fn reveal_row(row: Int) {
-  (x, y) = scroll_for(row)
-  if (x, y) != (@left, @top) { Window.scroll("timeline", x, y) }
+  ((x, y), (width, height)) = (corner_of(row), size())
+  (spare_width, spare_height) = (width - @lead_width, height - calls_height - row_height)
+  new_left = if @left <= x <= @left + spare_width { @left } else { max(0, x - spare_width / 5) }
+  new_top = if @top <= y <= @top + spare_height { @top } else { max(0, y - spare_height / 3) }
+  if (new_left, new_top) != (@left, @top) { Window.scroll("timeline", new_left, new_top) }
+}
+
+// For a row that an edit has only just added.
+pub action reveal_row_once_drawn(row: Int) {
+  restart if running
+
+  await next_draw()
+  reveal_row(min(row, editor.shown.changes()))
 }

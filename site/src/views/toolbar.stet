@@ -2,6 +2,7 @@
 import icons { Icon }
 import ../rules/piece { LeadCount, most_leads }
 import ../state/editor
+import ../state/viewport
 import ./number_field { NumberField }
 import ./tray { Tray }
 
@@ -22,7 +23,10 @@ pub view Toolbar() {
 view LeadCounter() {
   live leads = editor.piece.leads
 
-  fn set_leads(count: LeadCount) { editor.change(it => it.set_leads(count)) }
+  fn set_leads(count: LeadCount) {
+    editor.change(it => it.set_leads(count))
+    viewport.reveal_row_once_drawn(editor.actual.span_of(count - 1).first + 1)
+  }
 
   <div class="counter" role="group" aria-label="Length">
     <button

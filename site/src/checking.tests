@@ -1,0 +1,44 @@
+import test_tabs { BrowserTab, css, open_tab, wait }
+import ./reading { calls, verdict }
+
+with test_tabs
+
+const first_ending = "li:first-child > .ending"
+
+fn opened() -> BrowserTab {
+  tab = open_tab("/")
+  wait(1s)
+  tab
+}
+
+test "an ending is shown while it's pointed at, and taken when it's pressed" {
+  tab = opened()
+  expect tab.texts(css("{first_ending} :is(.lead-in, .length, .calls)"))
+    == ["After lead 4, ring", "72 changes", "Plain", "Single"]
+  tab.hover(css(first_ending))
+  expect calls(tab) == "BPBSPS" and verdict(tab) == "Approved"
+  tab.hover(css("h1"))
+  expect calls(tab) == "BPBSSP" and tab.is_disabled("Undo")
+  tab.click(css(first_ending))
+  expect calls(tab) == "BPBSPS" and tab.is_visible("Ready to ring")
+  tab.click("Undo")
+  expect calls(tab) == "BPBSSP" and verdict(tab) == "Not approved"
+}
+
+test "the endings follow the piece, and those of an earlier version aren't offered" {
+  tab = opened()
+  tab.hover(css(first_ending))
+  tab.press_in("Row 24: no call", "enter")
+  expect calls(tab) == "BBBSSP" and tab.count(css(".ending")) == 0
+  wait(1s)
+  expect tab.texts(css(".lead-in, .length")) == ["Stop when it comes home in lead 3", "36 changes"]
+  tab.click(css(first_ending))
+  expect calls(tab) == "BBB" and verdict(tab) == "Approved"
+}
+
+test "the repeats are listed in stretches, which lead to their rows" {
+  tab = opened()
+  expect tab.texts(css("[aria-label='Repeated rows'] li")) == ["Rows 60–71 repeat rows 24–35"]
+  tab.click("rows 24–35")
+  expect tab.texts(css(".current .count")) == ["24"]
+}

@@ -1,0 +1,75 @@
+// The suggested endings. Pointing at one shows it in the timeline, and pressing it takes it.
+import worker
+import ../rules/endings { Ending, suggest_endings }
+import ../rules/piece { Piece }
+import ../state/carrying
+import ../state/editor
+import ../state/viewport
+
+pub view Endings() {
+  // The piece is kept with its endings, so that those of an earlier version are never offered.
+  var found: (Piece, List<Ending>)? = none
+
+  task search {
+    restart on editor.piece
+
+    piece = copy editor.piece
+    endings = await worker.run(() => suggest_endings(piece)) else suggest_endings(piece)
+    @found = (piece, endings)
+  }
+
+  <section aria-label="Endings">
+    <h3>"Short endings"</h3>
+    if @found is some((piece, endings)) and piece == editor.piece {
+      if endings.is_empty() {
+        <p>"No short ending was found. Try changing an earlier call, or the pattern."</p>
+      } else {
+        <p>"Each of these is approved. Point at one to see it, and press to take it."</p>
+        <ul>
+          for index, ending in endings key index { <li><Suggestion ending={ending}/></li> }
+        </ul>
+      }
+    } else {
+      <p aria-busy="true">"Looking for a way home…"</p>
+    }
+  </section>
+}
+
+view Suggestion(ending: Ending) {
+  fn adopt() {
+    (piece, last_row) = (copy ending.piece, ending.changes)
+    editor.change(it => it = copy piece)
+    viewport.reveal_row_once_drawn(last_row)
+  }
+
+  <button
+    class="plain ending"
+    on.pointerenter={if carrying.held is none and not event.touch { editor.try_out(ending.piece) }}
+    on.pointerleave={if carrying.held is none { editor.try_out(none) }}
+    on.click={adopt()}
+  >
+    <span class="lead-in">{lead_in(ending)}</span>
+    <span class="length">"{ending.changes} changes"</span>
+    <span class="route">
+      for lead in ending.kept..ending.piece.leads {
+        <span class="calls">
+          for spot in ending.piece.spots_in(lead) key spot.point {
+            call = ending.piece.call_at(spot)
+            <span data-call={call}>{call?.label else "Plain"}</span>
+          }
+          if ending.piece.method.points.is_empty() { <span>"Plain"</span> }
+        </span>
+      }
+    </span>
+  </button>
+}
+
+fn lead_in(ending: Ending) -> Text {
+  if ending.kept == ending.piece.leads {
+    "Stop when it comes home in lead {ending.kept}"
+  } else if ending.kept == 0 {
+    "Start afresh with"
+  } else {
+    "After lead {ending.kept}, ring"
+  }
+}
