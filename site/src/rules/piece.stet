@@ -108,6 +108,17 @@ pub fn Piece.set_leads(edit self, leads: LeadCount) {
   @leads = leads
 }
 
+// Carries the calls over to the new method, apart from those that it has no place for.
+pub fn Piece.set_method(edit self, method: Method) {
+  var piece = Piece.plain(@title, method, @leads)
+  for spot, call in @calls {
+    point = method.point_like(@method, spot.point) else continue
+    piece.place(Spot { ..spot, point }, call)
+  }
+
+  self = piece
+}
+
 // The change that's rung after this many others.
 pub fn Piece.change_at(self, index: Size) -> Change {
   claim result.fits(@method.bells)

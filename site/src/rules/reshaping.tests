@@ -1,0 +1,58 @@
+import ./library { called }
+import ./notation { read_pairs, read_places }
+import ./piece { Piece }
+import ./written { write }
+
+fn reshaped(take piece: Piece, method: Method?) -> Piece {
+  piece.set_method(method else panic("the edit was refused"))
+  piece
+}
+
+test "editing a plain change doesn't make a call point of it" {
+  piece = called("Plain Bob Minor", "BPS")
+  written = write(reshaped(piece, with_change(piece.method, 0, none, read_pairs("1-2 5-6", 6))))
+  expect written.plain == "34.16x16x16x16x16x12" and written.bob == "34.16x16x16x16x16x14"
+  expect written.calls == "BPS"
+}
+
+test "calls stay at the lead's end when a point is added at the half lead" {
+  piece = called("Plain Bob Minor", "BPS")
+  method = with_change(piece.method, 5, :bob, read_pairs("1-2 4-5", 6))
+  expect write(reshaped(piece, method)).calls == "PBPPPS"
+}
+
+test "a call that no longer alters anything is dropped" {
+  piece = called("Plain Bob Minor", "BPS")
+  method = with_change(piece.method, 11, :bob, read_pairs("3-4 5-6", 6))
+  expect write(reshaped(piece, method)).calls == "PPS"
+  expect reshaped(piece, without_step(piece.method, 11)).calls.is_empty()
+}
+
+test "calls keep their points when an earlier change is removed" {
+  piece = called("Stedman Triples", "BPPS")
+  expect write(reshaped(piece, without_step(piece.method, 0))).calls == "BPPS"
+}
+
+test "calls don't jump to another point when theirs is removed" {
+  piece = called("Stedman Triples", "BPPS")
+  expect write(reshaped(piece, without_step(piece.method, 2))).calls == "PS"
+  expect write(reshaped(piece, without_step(piece.method, 8))).calls == "BP"
+}
+
+test "a new plain lead keeps the calls at its end" {
+  method = called("Plain Bob Minor", "P").method
+  cambridge = with_plain_lead(method, read_places("x36x14x12x36x14x56,12", 6))
+  expect cambridge == called("Cambridge Surprise Minor", "P").method
+  expect with_plain_lead(method, read_places("x16".repeat(33), 6)) is none
+}
+
+test "fewer bells keep the swaps that fit" {
+  piece = called("Plain Bob Minor", "P")
+  expect write(reshaped(piece, with_bells(piece.method, 5))).plain == "5.1.5.1.5.1.5.1.5.1.5.125"
+}
+
+test "a change that's added alternates with the last" {
+  piece = called("Little Bob Minor", "P")
+  once = with_step_added(piece.method) else panic("there's room")
+  expect write(reshaped(piece, with_step_added(once))).plain == "x16x14x16x12x16"
+}
