@@ -4,10 +4,10 @@ import ./state/carrying
 import ./state/editor
 import ./state/practice
 import ./state/speaker { Speaker, WebAudio }
-import ./views/check { Check }
 import ./views/loop_bar { LoopBar }
 import ./views/masthead { Masthead }
 import ./views/overview { Overview }
+import ./views/side_panel { SidePanel }
 import ./views/timeline { Timeline }
 import ./views/toolbar { Toolbar }
 import ./views/transport { Transport }
@@ -27,7 +27,7 @@ view Page() {
       <Timeline/>
       <Transport/>
     </main>
-    <aside class="side-panel"><Check/></aside>
+    <SidePanel/>
     <CallInHand/>
     <toasts.ToastList/>
   </div>

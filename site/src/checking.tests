@@ -1,5 +1,5 @@
 import test_tabs { BrowserTab, css, open_tab, wait }
-import ./reading { calls, verdict }
+import ./helpers { calls, verdict }
 
 with test_tabs
 

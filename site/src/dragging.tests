@@ -1,5 +1,5 @@
 import test_tabs { BrowserTab, css, open_tab, wait }
-import ./reading { calls, row, verdict }
+import ./helpers { calls, row, verdict }
 
 with test_tabs
 

@@ -1,5 +1,5 @@
 import test_tabs { css, open_tab }
-import ./reading { calls, row, verdict }
+import ./helpers { calls, row, verdict }
 
 with test_tabs
 

@@ -1,15 +1,10 @@
 import test_tabs { BrowserTab, css, open_tab, wait }
-import ./reading { Silence, heard }
+import ./helpers { Silence, enter, heard }
 import ./state/speaker { Speaker }
 
 with test_tabs, Speaker = Silence {}
 
 fn looped(tab: BrowserTab) -> (Text, Text) { (tab.value("First row"), tab.value("Last row")) }
-
-fn enter(tab: BrowserTab, field: Str, text: Str) {
-  tab.type(field, text)
-  tab.press("enter")
-}
 
 test "a loop rings its rows over and over, until it's switched off" {
   tab = open_tab("/")

@@ -1,5 +1,5 @@
 import test_tabs { css, open_tab, wait }
-import ./reading { row }
+import ./helpers { row }
 
 with test_tabs
 

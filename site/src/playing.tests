@@ -1,5 +1,5 @@
 import test_tabs { BrowserTab, css, open_tab, wait }
-import ./reading { Silence, heard }
+import ./helpers { Silence, heard }
 import ./state/speaker { Speaker }
 
 with test_tabs, Speaker = Silence {}

@@ -1,4 +1,5 @@
 // Well-known methods, and pieces in them to start from.
+import ./method { Method }
 import ./piece { Piece }
 import ./written { Written }
 
@@ -70,6 +71,12 @@ fn at_lead_end(title: Str, bells: Int, half: Str, ends: [Str; 3], leads: Int = 1
     leads,
     calls: "P".repeat(leads),
   }
+}
+
+const methods = plain_courses.map(course => (course.title, course.piece()?.method))
+
+pub fn name_of(method: Method) -> Text {
+  methods.first_where(((_, known)) => known == method)?.0 else "Your own pattern"
 }
 
 // A piece in one of the methods above, with a letter in `calls` for each call point.

@@ -4,6 +4,7 @@ import ../rules/ringing { Ringing }
 import ../state/editor
 import ../state/player
 import ../state/practice
+import ./swaps { hue_of }
 
 const height = 112
 const arches_base = 36
@@ -73,7 +74,7 @@ pub view Overview() {
         for bell in 1..=@bells {
           <path
             class="thread"
-            stroke="hsl({40 + 300 * (bell - 1) / @bells} 70% 68%)"
+            stroke="hsl({hue_of(bell, @bells)} 70% 68%)"
             d={thread(@ringing, bell)}
           />
         }

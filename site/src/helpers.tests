@@ -1,4 +1,4 @@
-// Helpers that read the page back, for the page tests.
+// Helpers that the page tests share.
 import test_tabs { BrowserTab, css }
 import ./state/speaker { Speaker }
 
@@ -10,6 +10,11 @@ pub fn calls(tab: BrowserTab) -> Text {
 pub fn verdict(tab: BrowserTab) -> Text { tab.texts(css(".verdict h2")).join("") }
 
 pub fn row(tab: BrowserTab, number: Int) -> Text { tab.texts(css("#row-{number} .bells")).join("") }
+
+pub fn enter(tab: BrowserTab, field: Str, text: Str) {
+  tab.type(field, text)
+  tab.press("enter")
+}
 
 pub data Silence {}
 

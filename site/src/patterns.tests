@@ -1,0 +1,80 @@
+import test_tabs { BrowserTab, css, open_tab, role, wait }
+import ./helpers { calls, enter, row, verdict }
+
+with test_tabs
+
+fn opened() -> BrowserTab {
+  tab = open_tab("/")
+  tab.click("Pattern")
+  tab
+}
+
+test "pressing between two places swaps them, and releases their other partners" {
+  tab = opened()
+  expect tab.is_visible("Plain Bob Minor") and tab.value("Pairs of change 2") == "2-3 4-5"
+  tab.click("Change 1: swap 2 and 3")
+  expect tab.value("Pairs of change 1") == "2-3 5-6" and row(tab, 1) == "132465"
+  expect tab.value("Place notation") == "14.16x16x16x16x16x12" and calls(tab) == "BPBSSP"
+  expect tab.is_visible("Your own pattern")
+  tab.click("Undo")
+  expect row(tab, 1) == "214365" and tab.value("Pairs of change 1") == "1-2 3-4 5-6"
+}
+
+test "typed pairs are rung, unless they'd break the rules" {
+  tab = opened()
+  enter(tab, "Pairs of change 1", "1-3")
+  expect tab.texts(css("small[role=alert]"))
+    == ["A bell moves one place at most, so 1 and 3 can't swap."]
+  expect row(tab, 1) == "214365" and tab.value("Pairs of change 1") == "1-3"
+  tab.press("escape")
+  expect tab.value("Pairs of change 1") == "1-2 3-4 5-6"
+    and tab.count(css("small[role=alert]")) == 0
+  enter(tab, "Pairs of change 1", "4-3")
+  expect row(tab, 1) == "124356" and tab.value("Pairs of change 1") == "3-4"
+}
+
+test "a half-typed mistake doesn't follow the person to another version of the lead" {
+  tab = opened()
+  enter(tab, "Pairs of change 1", "1-")
+  tab.click("With a bob")
+  expect tab.value("Pairs of change 1") == "1-2 3-4 5-6"
+}
+
+test "giving the bob another change allows it at a new point, where a single still can't go" {
+  tab = opened()
+  tab.click("With a bob")
+  expect tab.value("Pairs of change 12") == "2-3 5-6" and tab.texts(css(".altered .step")) == ["12"]
+  enter(tab, "Pairs of change 6", "1-2 4-5")
+  expect calls(tab) == "PBPPPBPSPSPP"
+  tab.drag("New bob", "Row 18: no call")
+  tab.drag("New single", "Row 6: no call")
+  expect calls(tab) == "PSBPPBPSPSPP"
+}
+
+test "an edit that leaves no place for calls says so" {
+  tab = opened()
+  tab.click("Remove change 12")
+  expect tab.is_visible("That left no place for 4 calls. Undo will put things back.")
+  expect tab.texts(css("#tray-hint")) == ["This pattern has no calls yet."]
+  tab.click("Add a change")
+  expect tab.value("Place notation") == "x16x16x16x16x16x16"
+}
+
+test "place notation replaces the lead" {
+  tab = opened()
+  enter(tab, "Place notation", "x17")
+  expect tab.is_visible("“7” isn't a place on 6 bells.")
+  enter(tab, "Place notation", "x36x14x12x36x14x56,12")
+  expect tab.is_visible("Cambridge Surprise Minor") and calls(tab) == "BPBSSP"
+  expect tab.texts(css("#length")) == ["144 changes in 6 leads"]
+}
+
+test "the number of bells can change while they're ringing" {
+  tab = opened()
+  tab.click("Trace bell 6")
+  tab.click("Play")
+  wait(600ms)
+  tab.type("Bells", "4 bells")
+  wait(2s)
+  expect row(tab, 1) == "2143" and tab.texts(css("#place")) == ["Bell 4 in place 3"]
+}

@@ -1,0 +1,22 @@
+header { display: flex; align-items: center; justify-content: space-between; gap: 0.5rem }
+select { width: auto; min-height: 1.9rem; padding-block: 0 }
+.segmented { display: flex }
+.segmented button { flex: 1; padding-inline: 0.3rem; font-size: 0.85rem }
+
+ol { margin: 0; padding: 0; list-style: none }
+li {
+  display: grid;
+  grid-template-columns: 2rem minmax(0, 1fr) 7.9rem 1.5rem;
+  align-items: center;
+  column-gap: 0.2rem;
+  margin: 0;
+  border-radius: 0.35rem;
+}
+li.altered { background: color-mix(in srgb, var(--call) 18%, transparent) }
+
+.step { display: flex; align-items: center; gap: 2px; padding-left: 2px; font: 0.7rem var(--font-rows); color: var(--muted-foreground) }
+.step i { flex: none; width: 6px; height: 6px; border-radius: 50%; background: var(--call) }
+.remove { display: grid; place-items: center; height: 1.6rem; padding: 0; color: var(--muted-foreground) }
+.remove:hover { color: var(--destructive) }
+
+.notation { display: grid; gap: 0.3rem }
