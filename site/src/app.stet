@@ -20,6 +20,9 @@ view Page() {
   <div class="app" on.keydown.escape={carrying.cancel()}>
     <Masthead/>
     <main>
+      if editor.is_save_unreadable {
+        <p class="alert warning">"Your saved pieces couldn't be read, so this is an example."</p>
+      }
       <Verdict ringing={editor.shown}/>
       <Overview/>
       if practice.span is some(span) { <LoopBar span={span}/> }

@@ -16,6 +16,12 @@ pub fn enter(tab: BrowserTab, field: Str, text: Str) {
   tab.press("enter")
 }
 
+pub fn open_piece(tab: BrowserTab, submenu: Str, title: Str) {
+  tab.click("Pieces")
+  tab.click(submenu)
+  tab.click(css("[role=menuitem]", showing: title))
+}
+
 pub data Silence {}
 
 pub Silence is Speaker {

@@ -73,10 +73,37 @@ fn at_lead_end(title: Str, bells: Int, half: Str, ends: [Str; 3], leads: Int = 1
   }
 }
 
-const methods = plain_courses.map(course => (course.title, course.piece()?.method))
+pub const courses = plain_courses.map(course => course.piece() else panic("a method is miswritten"))
+
+pub const examples = [
+  first_piece(),
+  titled("Grandsire Triples, unfinished", "Grandsire Triples", "BPSBPPB"),
+  titled("Every row of Plain Bob Doubles", "Plain Bob Doubles", "PPPB".repeat(3)),
+  titled("Every row of Grandsire Doubles", "Grandsire Doubles", "PBPBPS".repeat(2)),
+  titled("Every row of Stedman Doubles", "Stedman Doubles", "SPPPPPPPPP".repeat(2)),
+  titled("Every row of Cambridge Minor", "Cambridge Surprise Minor", "PPBPBPPBPP".repeat(3)),
+]
+
+pub fn has(piece: Piece) -> Bool {
+  courses.has(piece) or examples.has(piece) or piece == blank_piece()
+}
 
 pub fn name_of(method: Method) -> Text {
-  methods.first_where(((_, known)) => known == method)?.0 else "Your own pattern"
+  courses.first_where(course => course.method == method)?.title else "Your own pattern"
+}
+
+// Plain hunt, which is the simplest pattern and has no calls, for making something else of.
+pub fn blank_piece() -> Piece {
+  lead = "x16x16x16x16x16x16"
+  Written {
+    title: "My own pattern",
+    bells: 6,
+    plain: lead,
+    bob: lead,
+    single: lead,
+    leads: 1,
+    calls: "",
+  }.piece() else panic("plain hunt is miswritten")
 }
 
 // A piece in one of the methods above, with a letter in `calls` for each call point.

@@ -1,6 +1,7 @@
 // A piece is a method, a number of leads, and the calls that the conductor makes along the way.
 import ./change { Change }
 import ./method { Call, Method }
+import ./written { Written, write }
 
 // This is room for a full peal of any of the usual methods.
 pub const most_leads = 600
@@ -19,8 +20,19 @@ pub type Piece {
   // A call is only ever at a point where it's allowed.
   claim every spot, call in @calls { 0 <= spot.lead < @leads and @method.allows(spot.point, call) }
 
+// A piece is saved in its written form, and reading that back checks every rule again.
+pub Piece is StandIn {
+  fn stand_in(self) -> Written { write(self) }
+
+  fn from_stand_in(take written: Written) -> Piece? { written.piece() }
+}
+
 pub fn Piece.plain(title: Str, method: Method, leads: LeadCount) -> Piece {
   Piece { title, method, leads, calls: Map() }
+}
+
+pub fn Piece.name(self) -> Text {
+  if @title.is_blank() { "Untitled" } else { @title }
 }
 
 // How many changes there are, if the last lead is rung to its end.

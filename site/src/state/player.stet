@@ -67,6 +67,12 @@ pub fn pick_row(row: Int, extends: Bool) {
   if extends { practice.start(@row, row) } else { cue(row) }
 }
 
+pub fn reset() {
+  pause()
+  @chosen_bell = none
+  cue(0)
+}
+
 fn pause() { (@is_playing, @sounding) = (false, none) }
 
 task play {

@@ -14,3 +14,15 @@ h1 { display: flex; align-items: center; gap: 0.5rem; margin: 0; font-size: 1.25
 h1 :global(svg) { color: var(--brass) }
 
 .end { display: flex; align-items: center; gap: 0.25rem }
+
+.title {
+  flex: 0 1 26rem;
+  min-width: 0;
+  margin-inline: 0.75rem auto;
+  border-color: transparent;
+  background: none;
+  box-shadow: none;
+  font: italic 1.15rem var(--font-heading);
+  text-overflow: ellipsis;
+}
+.title:hover, .title:focus { border-color: var(--input) }

@@ -1,11 +1,21 @@
 // The bar across the top of the page.
 import icons { Icon }
 import ../state/editor
+import ./piece_menu { PieceMenu }
 
 pub view Masthead() {
   <header class="masthead">
     <h1><Icon name={icons.bell_ring}/><span class="wide-only">"Call Editor"</span></h1>
+    <input
+      class="title"
+      aria-label="Title"
+      placeholder="Untitled"
+      maxlength="80"
+      value={editor.piece.title}
+      on.change={editor.change(it => it.title = value.trim())}
+    />
     <div class="end">
+      <PieceMenu/>
       <button
         class="ghost icon"
         aria-label="Undo"

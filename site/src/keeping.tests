@@ -1,0 +1,71 @@
+import test_tabs { BrowserTab, css, open_blank_tab, open_tab, wait }
+import ./helpers { calls, enter, open_piece, verdict }
+
+with test_tabs
+
+test "the piece is still there after a reload" {
+  tab = open_tab("/")
+  enter(tab, "Title", "For Sunday")
+  tab.click("Row 24: no call")
+  tab.reload()
+  expect tab.value("Title") == "For Sunday" and calls(tab) == "BBBSSP"
+}
+
+test "opening another piece puts by one that was worked on, and no other" {
+  tab = open_tab("/")
+  tab.click("Row 24: no call")
+  open_piece(tab, "New, in a method", "Stedman Doubles")
+  expect calls(tab) == "PP".repeat(5) and verdict(tab) == "Approved"
+  expect tab.texts(css("#tray .token")) == ["Single"]
+  open_piece(tab, "Examples", "Every row of Grandsire Doubles")
+  expect tab.texts(css("#length")) == ["120 changes in 12 leads"]
+  open_piece(tab, "My other pieces", "One call astray")
+  expect calls(tab) == "BBBSSP"
+  tab.click("Pieces")
+  expect not tab.is_visible("My other pieces")
+}
+
+test "opening a piece stops the playback and the loop" {
+  tab = open_tab("/")
+  tab.click("Loop lead 3")
+  tab.click("Play")
+  open_piece(tab, "New, in a method", "Plain Bob Major")
+  wait(3s)
+  expect tab.texts(css("#position, #place")) == ["Row 0 of 112", "Bell 8 in place 8"]
+  expect tab.count(css(".looped")) == 0
+}
+
+test "a deleted piece comes back with Undo" {
+  tab = open_tab("/")
+  enter(tab, "Title", "Mine")
+  tab.click("Pieces")
+  tab.click("Delete this piece")
+  expect tab.value("Title") == "One call astray"
+  tab.click("Undo")
+  expect tab.value("Title") == "Mine"
+}
+
+test "two tabs show the same piece, and Undo in one can't erase the other's work" {
+  (first, second) = (open_tab("/"), open_tab("/"))
+  first.click("Row 24: no call")
+  wait(1s)
+  second.click("Row 72: no call")
+  wait(1s)
+  expect calls(first) == "BBBSSB" and first.is_disabled("Undo")
+}
+
+test "a damaged save is reported, and the page still works" {
+  tab = open_blank_tab()
+  tab.store(:local, "pieces", `{"open":{"title":"","bells":3}}`)
+  tab.visit("/")
+  expect calls(tab) == "BPBSSP"
+  expect tab.is_visible("Your saved pieces couldn't be read, so this is an example.")
+}
+
+test "editing goes on when nothing can be saved" {
+  tab = open_tab("/")
+  tab.set_storage_full(true)
+  tab.click("Row 24: no call")
+  tab.click("Row 72: no call")
+  expect calls(tab) == "BBBSSB"
+}
