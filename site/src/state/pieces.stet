@@ -1,5 +1,8 @@
-// Going from one piece to another.
+// Going from one piece to another, and passing one on in a link.
+import browser
+import router
 import widgets/toasts
+import ../rules/link
 import ../rules/piece { Piece }
 import ./editor
 import ./player
@@ -19,4 +22,29 @@ pub fn discard() {
 fn start_afresh() {
   practice.stop()
   player.reset()
+}
+
+pub action copy_link() {
+  skip if running
+
+  here = "{window.location.origin}{window.location.pathname}"
+  if await Clipboard.write("{here}#{link.fragment_for(editor.piece)}") {
+    toasts.show("Copied a link to this piece.", kind: :success)
+  } else {
+    toasts.show("This browser wouldn't copy the link.", kind: :error)
+  }
+}
+
+task open_link {
+  restart on router.url
+
+  fragment = router.fragment()
+  if not link.is_for_a_piece(fragment) { return }
+  match link.piece_in(fragment) {
+    some(piece) => open(piece)
+    none => toasts.show("That link is damaged, so its piece can't be opened.", kind: :error)
+  }
+
+  // Otherwise a reload would open the linked piece again, in place of the edited one.
+  router.replace("#")
 }

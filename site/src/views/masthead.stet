@@ -1,6 +1,7 @@
 // The bar across the top of the page.
 import icons { Icon }
 import ../state/editor
+import ../state/pieces
 import ./piece_menu { PieceMenu }
 
 pub view Masthead() {
@@ -16,6 +17,9 @@ pub view Masthead() {
     />
     <div class="end">
       <PieceMenu/>
+      <button class="ghost icon" aria-label="Copy a link" on.click={pieces.copy_link()}>
+        <Icon name={icons.link}/>
+      </button>
       <button
         class="ghost icon"
         aria-label="Undo"

@@ -1,0 +1,33 @@
+import test_tabs { css, open_tab, wait }
+import ./helpers { calls, enter, open_piece }
+
+with test_tabs
+
+test "a link opens the piece for a friend, without losing what they were working on" {
+  tab = open_tab("/")
+  enter(tab, "Title", "Bells & whistles ♪ #1?>")
+  tab.click("Row 72: no call")
+  tab.click("Copy a link")
+  wait(1s)
+  link = tab.copied() else ""
+  expect link.starts_with("http")
+
+  friend = open_tab("/", browser: "friend")
+  enter(friend, "Title", "The friend's own")
+  friend.visit("/#{link.cut('#').1 else ""}")
+  wait(1s)
+  expect friend.value("Title") == "Bells & whistles ♪ #1?>" and calls(friend) == "BPBSSB"
+
+  // The link is used up, so a reload doesn't open it over their edits.
+  friend.click("Clear calls")
+  friend.reload()
+  expect calls(friend) == "PPPPPP"
+  open_piece(friend, "My other pieces", "The friend's own")
+  expect calls(friend) == "BPBSSP"
+}
+
+test "a link that was cut short is reported" {
+  tab = open_tab("/#piece=eyJ0aXRs")
+  expect tab.is_visible("That link is damaged, so its piece can't be opened.")
+  expect calls(tab) == "BPBSSP"
+}
