@@ -52,3 +52,11 @@ body { background: var(--paper) }
 .side-panel section { display: grid; grid-template-columns: minmax(0, 1fr); gap: 0.5rem; margin-top: 1rem }
 .side-panel h3 { margin: 0; font: 700 1.1rem var(--font-heading) }
 .side-panel p { margin: 0; color: var(--muted-foreground); font-size: 0.85rem; line-height: 1.4 }
+
+/* On paper there's only the call sheet. */
+@media print {
+  html, body { background: white }
+  .app { display: block; height: auto }
+  .app > :not(.side-panel), .side-panel [role="tablist"] { display: none !important }
+  .side-panel { width: auto; padding: 0; overflow: visible; border: none; background: none }
+}

@@ -53,6 +53,10 @@ pub fn Piece.first_row_of(self, spot: Spot) -> Int {
   spot.lead * @method.steps.size + @method.points[spot.point].first + 1
 }
 
+pub fn Piece.last_row_of(self, spot: Spot) -> Int {
+  spot.lead * @method.steps.size + @method.points[spot.point].last + 1
+}
+
 // Makes this call at the spot, in place of any other. It does nothing where that isn't allowed.
 pub fn Piece.place(edit self, spot: Spot, call: Call) {
   claim @call_at(spot) == if @allows(spot, call) { some(call) } else { old @call_at(spot) }

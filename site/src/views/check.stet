@@ -1,4 +1,5 @@
 // What stands between the piece and approval, and how to put it right.
+import icons { Icon }
 import ../rules/truth { Stretch, stretches_of }
 import ../state/editor
 import ../state/player
@@ -6,11 +7,12 @@ import ./endings { Endings }
 
 const most_listed = 40
 
-pub view Check() {
+pub view Check(on.print) {
   if editor.actual.is_approved() {
     <section>
       <h3>"Ready to ring"</h3>
       <p>"The bells come back to their opening order, and no other row is rung twice."</p>
+      <button on.click={on.print()}><Icon name={icons.printer}/>"Print the calls"</button>
     </section>
   } else {
     <Endings/>

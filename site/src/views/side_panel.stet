@@ -1,12 +1,14 @@
 // The panel beside the timeline.
 import widgets/tabs
 import ../state/editor
+import ./call_sheet { CallSheet }
 import ./check { Check }
 import ./pattern { Pattern }
 
 table Section | label: Str {
   check       | "Check"
   pattern     | "Pattern"
+  calls       | "Call sheet"
 }
 
 var section = Section.check
@@ -15,6 +17,22 @@ fn show(chosen: Section) {
   // An ending that's removed from under the pointer never hears the pointer leave.
   editor.try_out(none)
   @section = chosen
+}
+
+action print() {
+  skip if running
+
+  show(:calls)
+  await next_draw()
+  Window.print()
+}
+
+// The browser's own Print command gets the call sheet too.
+task prepare_for_printing {
+  loop {
+    await Window.wait_for(["beforeprint"])
+    show(:calls)
+  }
 }
 
 pub view SidePanel() {
@@ -30,8 +48,9 @@ pub view SidePanel() {
     </tabs.Tabs>
     <tabs.Panel id="sections">
       match @section {
-        :check => <Check/>
+        :check => <Check on.print={print()}/>
         :pattern => <Pattern/>
+        :calls => <CallSheet/>
       }
     </tabs.Panel>
   </aside>
