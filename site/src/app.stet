@@ -1,9 +1,11 @@
 // An editor for the calls in a piece of change ringing.
 import widgets/toasts
-import ./state/carrying
+import widgets/tooltips
+import ./state/commands
 import ./state/editor
 import ./state/practice
 import ./state/speaker { Speaker, WebAudio }
+import ./views/guide { Guide }
 import ./views/loop_bar { LoopBar }
 import ./views/masthead { Masthead }
 import ./views/overview { Overview }
@@ -17,7 +19,7 @@ import ./views/verdict { Verdict }
 with Speaker = WebAudio {}
 
 view Page() {
-  <div class="app" on.keydown.escape={carrying.cancel()}>
+  <div class="app" on.keydown={commands.press(event)}>
     <Masthead/>
     <main>
       if editor.is_save_unreadable {
@@ -32,6 +34,8 @@ view Page() {
     </main>
     <SidePanel/>
     <CallInHand/>
+    if commands.is_guide_open { <Guide/> }
     <toasts.ToastList/>
+    <tooltips.Tooltips/>
   </div>
 }

@@ -4,6 +4,7 @@ import ../rules/truth { Stretch, stretches_of }
 import ../state/editor
 import ../state/player
 import ./endings { Endings }
+import ./guide { Introduction }
 
 const most_listed = 40
 
@@ -18,6 +19,7 @@ pub view Check(on.print) {
     <Endings/>
     if not editor.actual.repeats.is_empty() { <Repeats/> }
   }
+  <Introduction/>
 }
 
 view Repeats() {

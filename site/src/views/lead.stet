@@ -58,6 +58,7 @@ view RowLine(number: Int, line: Int, width: Int) {
 
   <g
     class="line"
+    role="presentation"
     class.carried={@is_carried}
     class.repeated={@twin is not none}
     class.home={@is_home}

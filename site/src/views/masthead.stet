@@ -1,7 +1,9 @@
 // The bar across the top of the page.
 import icons { Icon }
+import ../state/commands
 import ../state/editor
 import ../state/pieces
+import ./icon_button { IconButton }
 import ./piece_menu { PieceMenu }
 
 pub view Masthead() {
@@ -17,25 +19,25 @@ pub view Masthead() {
     />
     <div class="end">
       <PieceMenu/>
-      <button class="ghost icon" aria-label="Copy a link" on.click={pieces.copy_link()}>
-        <Icon name={icons.link}/>
-      </button>
-      <button
-        class="ghost icon"
-        aria-label="Undo"
+      <IconButton label="Copy a link" icon={icons.link} on.click={pieces.copy_link()}/>
+      <IconButton
+        label="Undo"
+        icon={icons.undo_2}
         disabled={not editor.can_undo}
         on.click={editor.go_back()}
-      >
-        <Icon name={icons.undo_2}/>
-      </button>
-      <button
-        class="ghost icon"
-        aria-label="Redo"
+      />
+      <IconButton
+        label="Redo"
+        icon={icons.redo_2}
         disabled={not editor.can_redo}
         on.click={editor.go_forward()}
-      >
-        <Icon name={icons.redo_2}/>
-      </button>
+      />
+      <IconButton
+        label="Guide"
+        icon={icons.book_open}
+        class="wide-only"
+        on.click={commands.show_guide(true)}
+      />
     </div>
   </header>
 }

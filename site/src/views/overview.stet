@@ -45,6 +45,22 @@ fn row_under(event: PointerEvent) -> Int {
   (event.x / event.width * F64(last)).round().to_int_clamped(0, last)
 }
 
+fn steer(event: KeyEvent) {
+  lead = editor.piece.method.steps.size
+  row = match event.key {
+    "ArrowLeft" => player.row - 1
+    "ArrowRight" => player.row + 1
+    "PageUp" => player.row - lead
+    "PageDown" => player.row + lead
+    "Home" => 0
+    "End" => editor.actual.changes()
+    else => return
+  }
+
+  event.prevent_default()
+  player.cue(row.clamp(0, editor.actual.changes()))
+}
+
 pub view Overview() {
   live ringing = editor.shown
   live bells = @ringing.piece.method.bells
@@ -54,8 +70,13 @@ pub view Overview() {
     <svg
       viewBox="0 0 {@ringing.changes()} {height}"
       preserveAspectRatio="none"
-      role="img"
-      aria-label="The paths of the bells through the whole piece"
+      role="slider"
+      tabindex="0"
+      aria-label="Playhead"
+      aria-valuemin="0"
+      aria-valuemax={@ringing.changes()}
+      aria-valuenow={@playhead}
+      on.keydown={steer(event)}
       class.dense={@ringing.rows.size > most_braided_rows}
       on.click={player.pick_row(row_under(event), event.shift)}
     >

@@ -20,7 +20,12 @@ view Lead(lead: Int) {
   <div class="lead" id="lead-{lead + 1}" style.width="{viewport.lead_width}px">
     <header>
       "Lead {lead + 1}"
-      <button class="plain" aria-label="Loop lead {lead + 1}" on.click={player.loop_lead(lead)}>
+      <button
+        class="plain"
+        aria-label="Loop lead {lead + 1}"
+        data-tip="Loop this lead"
+        on.click={player.loop_lead(lead)}
+      >
         <Icon name={icons.repeat}/>
       </button>
     </header>

@@ -5,6 +5,7 @@ import ../rules/striking
 import ../state/editor
 import ../state/player
 import ../state/practice
+import ./icon_button { IconButton }
 
 pub view Transport() {
   <section class="transport" aria-label="Playback">
@@ -13,9 +14,7 @@ pub view Transport() {
         <Icon name={if player.is_playing { icons.pause } else { icons.play }}/>
         if player.is_playing { "Pause" } else { "Play" }
       </button>
-      <button class="ghost icon" aria-label="Back to the start" on.click={player.rewind()}>
-        <Icon name={icons.skip_back}/>
-      </button>
+      <IconButton label="Back to the start" icon={icons.skip_back} on.click={player.rewind()}/>
       <button class="ghost" aria-pressed={practice.is_on} on.click={player.switch_loop()}>
         <Icon name={icons.repeat}/>
         "Loop"
@@ -44,6 +43,7 @@ view Bells() {
         class="plain bell"
         class.sounding={player.sounding == bell}
         aria-label="Trace bell {bell}"
+        data-tip="Trace bell {bell}"
         aria-pressed={player.bell == bell}
         on.click={player.follow(bell)}
       >

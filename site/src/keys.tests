@@ -1,0 +1,53 @@
+import test_tabs { css, open_tab, role, wait }
+import ./helpers { calls }
+
+with test_tabs
+
+test "the shortcuts undo, redo, loop and play" {
+  tab = open_tab("/")
+  tab.click("Row 24: no call")
+  tab.press("ctrl+z")
+  expect calls(tab) == "BPBSSP"
+  tab.press("ctrl+shift+z")
+  expect calls(tab) == "BBBSSP"
+  tab.press("l")
+  tab.press("p")
+  expect tab.is_visible("Pause") and tab.value("Last row") == "12"
+}
+
+test "typing a title doesn't set off the shortcuts" {
+  tab = open_tab("/")
+  tab.type("Title", "plain?")
+  expect tab.is_visible("Play") and tab.count(role(:dialog)) == 0
+}
+
+test "Undo waits until a drag is over" {
+  tab = open_tab("/")
+  tab.click("Add a lead")
+  tab.hover("Row 60: Single")
+  tab.pointer_down()
+  tab.point_at(css("#lead-6"), 40.0, 100.0)
+  tab.press("ctrl+z")
+  tab.pointer_up()
+  expect calls(tab) == "BPBSPSP"
+}
+
+test "the overview moves the playhead by the keys" {
+  tab = open_tab("/")
+  for (key, row) in [
+    ("left", 0), ("right", 1), ("pagedown", 13), ("end", 72), ("right", 72), ("home", 0),
+  ] {
+    tab.press_in("Playhead", key)
+    expect tab.texts(css("#position")) == ["Row {row} of 72"]
+  }
+}
+
+test "the guide opens and closes" {
+  tab = open_tab("/")
+  tab.click("Read the guide")
+  expect tab.is_visible("How it works")
+  tab.click("Close")
+  expect not tab.is_visible("How it works")
+  tab.press("?")
+  expect tab.is_visible("How it works")
+}

@@ -1,0 +1,37 @@
+// The keyboard shortcuts, and whether the guide that lists them is open.
+import widgets/shortcuts { Command }
+import ./carrying
+import ./editor
+import ./player
+
+pub type Shortcut = play | switch_loop | undo | redo | guide
+
+pub const commands = [
+  Command { id: Shortcut.play, label: "Play or pause", keys: "p" },
+  Command { id: Shortcut.switch_loop, label: "Start or stop looping", keys: "l" },
+  Command { id: Shortcut.undo, label: "Undo", keys: "mod+z" },
+  Command { id: Shortcut.redo, label: "Redo", keys: "mod+shift+z" },
+  Command { id: Shortcut.guide, label: "Open this guide", keys: "?" },
+]
+
+pub var is_guide_open = false
+var listener = shortcuts.Listener()
+
+pub fn show_guide(is_open: Bool) { @is_guide_open = is_open }
+
+pub fn press(event: KeyEvent) {
+  // During a drag, the only key is the one that cancels it.
+  if carrying.held is not none {
+    if event.key == "Escape" { carrying.cancel() }
+    return
+  }
+
+  shortcut = @listener.press(event, commands) else return
+  match shortcut {
+    :play => player.play_or_pause()
+    :switch_loop => player.switch_loop()
+    :undo => editor.go_back()
+    :redo => editor.go_forward()
+    :guide => show_guide(true)
+  }
+}
