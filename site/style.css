@@ -43,7 +43,7 @@ body { background: var(--paper) }
 
 .side-panel {
   grid-area: side;
-  width: 23rem;
+  width: clamp(23rem, 26vw, 30rem);
   padding: 0.5rem 1rem 1rem;
   overflow-y: auto;
   border-inline-start: 1px solid var(--border);
@@ -52,6 +52,13 @@ body { background: var(--paper) }
 .side-panel section { display: grid; grid-template-columns: minmax(0, 1fr); gap: 0.5rem; margin-top: 1rem }
 .side-panel h3 { margin: 0; font: 700 1.1rem var(--font-heading) }
 .side-panel p { margin: 0; color: var(--muted-foreground); font-size: 0.85rem; line-height: 1.4 }
+
+/* With no room beside the timeline, the panel goes under it and the whole page scrolls. */
+@media screen and (max-width: 62rem) {
+  .app { display: block; height: auto }
+  .app > main { padding-inline: 0.6rem; overflow: visible }
+  .side-panel { width: auto; min-height: 70dvh; border-inline-start: none; border-top: 1px solid var(--border) }
+}
 
 /* On paper there's only the call sheet. */
 @media print {

@@ -25,7 +25,7 @@ view Page() {
       if editor.is_save_unreadable {
         <p class="alert warning">"Your saved pieces couldn't be read, so this is an example."</p>
       }
-      <Verdict ringing={editor.shown}/>
+      <Verdict ringing={editor.shown} is_trial={editor.trial is not none}/>
       <Overview/>
       if practice.span is some(span) { <LoopBar span={span}/> }
       <Toolbar/>

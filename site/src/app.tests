@@ -1,4 +1,5 @@
-import test_tabs { css, open_tab }
+import test_tabs { css, open_tab, wait }
+import ./helpers { open_piece }
 
 with test_tabs
 
@@ -22,4 +23,17 @@ test "the blue line runs through the heaviest bell" {
   places = [6, 5, 4, 3, 2, 1, 1, 2, 3, 4, 5, 6, 5]
   points = List.filled_by(13, line => "{20 + 15 * places[line]} {10 + 20 * line}")
   expect tab.attribute(css("#lead-1 .trace"), "d") == "M{points.join("L")}"
+}
+
+test "the page fits a phone, even on twelve bells" {
+  tab = open_tab("/")
+  tab.resize(375, 740)
+  open_piece(tab, "New, in a method", "Little Bob Maximus")
+  tab.click("Loop")
+  tab.click("Row 8: no call")
+  for section in ["Pattern", "Call sheet", "Check"] {
+    tab.click(section)
+    wait(1s)
+    expect not tab.overflows_horizontally(css("html"))
+  }
 }

@@ -1,5 +1,5 @@
 import test_tabs { BrowserTab, css, open_tab, wait }
-import ./helpers { calls, row, verdict }
+import ./helpers { calls, open_piece, row, verdict }
 
 with test_tabs
 
@@ -15,8 +15,9 @@ test "the page shows what a drop would do, and the drop is one step to undo" {
   carry(tab, "Row 60: Single", "#lead-2")
   expect calls(tab) == "BSBSPP" and row(tab, 24) == "132645" and tab.is_disabled("Undo")
   tab.point_at(css("#lead-6"), 60.0, 100.0)
-  expect calls(tab) == "BPBSPS" and verdict(tab) == "Approved"
+  expect calls(tab) == "BPBSPS" and verdict(tab) == "Approved" and tab.is_visible("Preview")
   tab.pointer_up()
+  expect not tab.is_visible("Preview")
   expect calls(tab) == "BPBSPS" and tab.count(css(".in-hand")) == 0
   tab.click("Undo")
   expect calls(tab) == "BPBSSP" and tab.is_disabled("Undo")
@@ -94,4 +95,16 @@ test "a call that's held at the edge scrolls the timeline to later leads" {
   wait(4s)
   tab.pointer_up()
   expect calls(tab) == "PPBSSPPPPPPPPPPB"
+}
+
+test "in a lead with two call points, a call goes to the nearer rule or button" {
+  tab = open_tab("/")
+  open_piece(tab, "New, in a method", "Stedman Triples")
+  carry(tab, "New bob", "#lead-2")
+  tab.point_at(css("#lead-2 > svg"), 20.0, 170.0)
+  expect calls(tab).starts_with("PPPBPP")
+  tab.point_at(css("#lead-2 > svg"), 140.0, 70.0)
+  expect calls(tab).starts_with("PPBPPP")
+  tab.point_at(css("#spot-3-2"), 10.0, 10.0)
+  expect calls(tab).starts_with("PPPPPB")
 }

@@ -12,18 +12,16 @@ const leads_to_give_up = [0, 1, 2, 3, 4, 6, 8, 12]
 pub type Ending { pub readonly piece: Piece, pub readonly kept: Int, pub readonly changes: Int }
   claim ring(@piece).is_approved() and @changes == ring(@piece).changes()
 
-// The ending has the same method, and leaves alone the calls in the leads that it says it keeps.
-spec fn carries_on(ending: Ending, original: Piece) -> Bool {
-  ending.piece.method == original.method
-    and ending.kept <= ending.piece.leads
-    and every spot: Spot {
-      spot.lead >= ending.kept or ending.piece.call_at(spot) == original.call_at(spot)
-    }
+// The piece has the original's method, and its calls in the first `kept` leads.
+spec fn carries_on(piece: Piece, original: Piece, kept: Int) -> Bool {
+  piece.method == original.method and kept <= piece.leads and every spot: Spot {
+    spot.lead >= kept or piece.call_at(spot) == original.call_at(spot)
+  }
 }
 
 // The shortest come first, and then those with the fewest calls. An approved piece gets none.
 pub fn suggest_endings(piece: Piece) -> List<Ending> {
-  claim every ending in result { carries_on(ending, piece) }
+  claim every ending in result { carries_on(ending.piece, piece, ending.kept) }
 
   ringing = ring(piece)
   if ringing.is_approved() { return [] }
@@ -61,13 +59,17 @@ fn propose(ringing: Ringing) -> List<(Int, Route)> {
 }
 
 fn finish(original: Piece, kept: Int, route: Route) -> Ending? {
-  claim if result is some(ending) { carries_on(ending, original) }
+  claim if result is some(ending) { carries_on(ending.piece, original, ending.kept) }
 
   var piece = copy original
   piece.set_leads(try LeadCount.of(kept + route.size))
   piece.clear_from(kept)
   for offset, calls in route {
+    invariant carries_on(piece, original, kept)
+
     for point, call in calls {
+      invariant carries_on(piece, original, kept)
+
       if call is some(made) { piece.place(Spot { lead: kept + offset, point }, made) }
     }
   }

@@ -17,7 +17,7 @@ pub fn with_change(method: Method, index: Int, call: Call?, change: Change) -> M
   Method.of(method.bells, steps)
 }
 
-fn with_plain_change(step: Step, plain: Change) -> Step {
+fn with_plain_change(take step: Step, plain: Change) -> Step {
   Step {
     plain,
     bob: if step.is_altered_by(:bob) { step.bob } else { plain },

@@ -69,6 +69,8 @@ fn let_go() {
 
 pub fn spot_id(spot: Spot) -> HtmlName { "spot-{spot.lead + 1}-{spot.point + 1}" }
 
+pub fn rule_id(spot: Spot) -> HtmlName { "rule-{spot.lead + 1}-{spot.point + 1}" }
+
 // Anywhere over a lead will do, and the call snaps to the nearest spot in it that allows it.
 fn target_at(pointer: dragging.Point) -> Target? {
   if is_over("#tray", pointer) { return :tray }
@@ -84,8 +86,11 @@ fn is_over(selector: Str, pointer: dragging.Point) -> Bool {
   box.x <= pointer.x <= box.x + box.width and box.y <= pointer.y <= box.y + box.height
 }
 
+// Among the rows a person aims at the spot's rule, and below them at its button.
 fn distance_to(spot: Spot, pointer: dragging.Point) -> Int {
-  box = page.rect("#{spot_id(spot)}") else return Int.max_value()
+  is_among_rows = not is_over("#lead-{spot.lead + 1} footer", pointer)
+  id = if is_among_rows { rule_id(spot) } else { spot_id(spot) }
+  box = page.rect("#{id}") else return Int.max_value()
   (dx, dy) = (box.x + box.width / 2.0 - pointer.x, box.y + box.height / 2.0 - pointer.y)
   (dx * dx + dy * dy).to_int_clamped(0, 1_000_000_000)
 }

@@ -44,7 +44,9 @@ view Suggestion(ending: Ending) {
 
   <button
     class="plain ending"
-    on.pointerenter={if carrying.held is none and not event.touch { editor.try_out(ending.piece) }}
+    on.pointerenter={
+      if carrying.held is none and not event.touch { editor.try_out(copy ending.piece) }
+    }
     on.pointerleave={if carrying.held is none { editor.try_out(none) }}
     on.click={adopt()}
   >

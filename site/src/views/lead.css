@@ -1,4 +1,4 @@
-svg { display: block; max-width: none; overflow: visible }
+svg { display: block; margin-bottom: 6px; max-width: none; overflow: visible }
 
 path {
   fill: none;

@@ -41,7 +41,14 @@ pub view LeadRows(lead: Int) {
     }
     for spot in editor.shown.piece.spots_in(lead) key spot.point {
       y = (@method.points[spot.point].first + 1) * row_height
-      <line data-call={editor.shown.piece.call_at(spot)} x1="6" x2={@width - 6} y1={y} y2={y}/>
+      <line
+        id={carrying.rule_id(spot)}
+        data-call={editor.shown.piece.call_at(spot)}
+        x1="6"
+        x2={@width - 6}
+        y1={y}
+        y2={y}
+      />
     }
     for number in @span.first..=@span.last {
       <RowLine number={number} line={number - @span.first} width={@width}/>

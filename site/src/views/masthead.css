@@ -26,3 +26,9 @@ h1 :global(svg) { color: var(--brass) }
   text-overflow: ellipsis;
 }
 .title:hover, .title:focus { border-color: var(--input) }
+
+@media (max-width: 40rem) {
+  .masthead { padding-inline: 0.6rem }
+  .title { margin-inline-start: 0; font-size: 1rem }
+  .end { gap: 0 }
+}

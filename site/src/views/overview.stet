@@ -95,7 +95,7 @@ pub view Overview() {
         for bell in 1..=@bells {
           <path
             class="thread"
-            stroke="hsl({hue_of(bell, @bells)} 70% 68%)"
+            stroke="oklch(0.76 0.14 {hue_of(bell, @bells)})"
             d={thread(@ringing, bell)}
           />
         }

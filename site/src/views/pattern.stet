@@ -31,7 +31,7 @@ pub view Pattern() {
   var version: Call? = none
   live changes = @method.changes(@version)
 
-  <section aria-label="Pattern">
+  <section aria-label="Pattern" class.many-bells={@method.bells > 8}>
     <header>
       <h3>{library.name_of(@method)}</h3>
       <BellPicker/>
@@ -50,6 +50,9 @@ pub view Pattern() {
         "Press between two places to swap them, or type the pairs."
       }
     </p>
+    <div class="places" aria-hidden="true">
+      for place in 1..=@method.bells { <span>"{place}"</span> }
+    </div>
     <ol key={@version}>
       for index, row in rows_before(@changes, @method.bells) key index {
         <StepLine index={index} version={@version} row={row} change={@changes[index]}/>

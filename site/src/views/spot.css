@@ -1,8 +1,8 @@
 .spot {
   display: grid;
   place-items: center;
-  flex: 0 1 5rem;
-  min-width: 3.2rem;
+  flex: 1 0 3.2rem;
+  max-width: 5rem;
   height: 2rem;
   padding: 0;
   border: 1.5px dashed var(--input);

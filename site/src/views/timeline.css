@@ -1,6 +1,6 @@
 #timeline {
-  flex: 1;
-  min-height: 12rem;
+  flex: 0 1 auto;
+  min-height: 9rem;
   overflow: auto;
   border: 1px solid var(--border);
   border-radius: var(--radius);
@@ -8,7 +8,7 @@
   overflow-anchor: none;
   user-select: none;
 }
-#leads { display: flex; width: max-content; min-height: 100% }
+#leads { display: flex; width: max-content }
 #leads > * { flex: none }
 
 .lead { display: flex; flex-direction: column; box-shadow: inset -1px 0 var(--border) }
@@ -35,4 +35,8 @@ footer {
   padding: 0.45rem 0.3rem;
   border-top: 1px solid var(--border);
   background: var(--muted);
+}
+
+@media (max-width: 62rem) {
+  #timeline { max-height: 55dvh }
 }

@@ -2,8 +2,8 @@
 .group { display: flex; align-items: center; gap: 0.25rem }
 .play { width: 5.8rem; border-radius: 2rem }
 
-.bells { display: flex; flex-wrap: wrap; gap: 0.1rem }
-.bell { width: 2.1rem; height: 2.4rem; padding: 0.1rem; color: #d9ae4e; background: none }
+.bells { display: flex; max-width: 18.5rem }
+.bell { flex: 0 1 auto; width: 2.2rem; min-width: 0; height: 2.4rem; padding: 0.1rem; color: #d9ae4e; background: none }
 .bell:hover { color: #e8c470 }
 .bell[aria-pressed="true"] { color: #2a6fd0 }
 .bell svg { display: block; width: 100%; height: auto; fill: currentColor; transform-origin: 50% 10%; transition: rotate 0.5s }
@@ -12,7 +12,7 @@
 .bell text { fill: #33260a; font: 700 14px var(--font-sans); text-anchor: middle }
 .bell[aria-pressed="true"] text { fill: white }
 
-.readout { display: flex; flex: 1 0 13.5rem; align-items: center; gap: 0.6rem }
+.readout { display: flex; flex: 1 0 12rem; align-items: center; gap: 0.6rem }
 .readout > div { display: grid; line-height: 1.25; font-variant-numeric: tabular-nums; white-space: nowrap }
 small { color: var(--muted-foreground) }
 q {

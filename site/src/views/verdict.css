@@ -35,5 +35,5 @@ small { color: var(--muted-foreground); font-size: 0.8rem }
 @media (max-width: 40rem) {
   .verdict { column-gap: 0.5rem }
   .seal { width: 100% }
-  .condition { flex: 1; min-width: 0 }
+  .condition { flex: 1 1 auto; min-width: 0; font-size: 0.9rem; white-space: nowrap }
 }

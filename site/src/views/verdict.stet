@@ -3,7 +3,7 @@ import icons { Icon }
 import ../rules/ringing { Ringing }
 import ../rules/row
 
-pub view Verdict(ringing: Ringing) {
+pub view Verdict(ringing: Ringing, is_trial: Bool) {
   live is_approved = ringing.is_approved()
 
   <section class="verdict" class.approved={@is_approved} aria-label="Verdict" role="status">
@@ -18,6 +18,7 @@ pub view Verdict(ringing: Ringing) {
           "{ringing.piece.leads.with_noun("lead", "leads")}"
         </p>
       </div>
+      if is_trial { <span class="badge">"Preview"</span> }
     </div>
     <Condition is_met={ringing.repeats.is_empty()}>
       <strong id="truth">
