@@ -1,7 +1,7 @@
 // The calls as a sheet to print. On paper, this is all that shows.
 import icons { Icon }
 import extra/data_table
-import ../rules/calling { calling_of }
+import ../rules/calling { Cue, calling_of }
 import ../rules/library
 import ../rules/method { Call, Method }
 import ../rules/notation { write_places }
@@ -57,15 +57,24 @@ view Cues(ringing: Ringing) {
     empty="There are no calls in this piece."
     cards={false}
   >
-    view cell(cue, field) {
-      match field {
-        "call" => <b>{cue.call}</b>
-        "cue_row" => <span class="figures"><small>"{cue.cue_number} "</small>{cue.cue_row}</span>
-        "new_row" => <span class="figures">{cue.new_row}</span>
-        else => "{@table.cell_text(cue, field)}"
+    // The table would draw only the rows in view, and a printout needs them all.
+    view body() {
+      for index in 0..@cues.size {
+        row = @table.row_at(index) else continue
+        <data_table.TableRow table={@table} index={index} row={row} cell={Cell}/>
       }
     }
   </data_table.Table>
+}
+
+view Cell(cue: Cue, field: Text) {
+  match field {
+    "lead" => "{cue.lead}"
+    "call" => <b>{cue.call}</b>
+    "cue_row" => <span class="figures"><small>"{cue.cue_number} "</small>{cue.cue_row}</span>
+    "new_row" => <span class="figures">{cue.new_row}</span>
+    else => "{cue.place}"
+  }
 }
 
 // A sheet goes where the page doesn't, so it has to say for itself whether it can be trusted.
