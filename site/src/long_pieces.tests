@@ -31,3 +31,11 @@ test "a long piece's calls are all printed" {
   tab.set_printing(true)
   expect tab.texts(css("tbody td:first-child")) == List.filled_by(300, i => "{i + 1}")
 }
+
+test "a wider window draws more of the leads" {
+  tab = open_tab("/")
+  open_piece(tab, "Examples", "Every row of Cambridge Minor")
+  expect tab.count(css(".lead")) == 16
+  tab.resize(3000, 900)
+  expect tab.count(css(".lead")) == 28
+}

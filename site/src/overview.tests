@@ -25,7 +25,7 @@ test "a click on the overview brings that part of a long piece into the timeline
   tab.click("Clear calls")
   tab.type("Leads", "600")
   tab.press("enter")
-  expect tab.count(css(".lead")) == 32 and tab.count(css("#lead-301")) == 0
+  expect tab.count(css(".lead")) == 16 and tab.count(css("#lead-301")) == 0
   tab.click(css(".overview svg"))
   wait(1s)
   expect tab.count(css("#lead-1")) == 0 and row(tab, 3601) == "214365"

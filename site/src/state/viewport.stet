@@ -9,19 +9,28 @@ pub const margin = 28
 const heading_height = 30
 const calls_height = 50
 
-// A peal has hundreds of leads, so only this many round the visible ones are drawn.
-const most_drawn = 32
-const drawn_behind = 4
+// A peal has hundreds of leads, so only a window's worth are drawn, and this many on either side.
+const spare_leads = 4
 
 var left = 0
 var top = 0
+var window_width = Window.size().0
 
 pub live lead_width = 2 * margin + editor.shown.piece.method.bells * place_width
 
-pub live first_drawn =
-  max(0, min(@left / @lead_width - drawn_behind, editor.shown.piece.leads - most_drawn))
+live most_drawn = @window_width / @lead_width + 2 * spare_leads
 
-pub live end_drawn = min(@first_drawn + most_drawn, editor.shown.piece.leads)
+pub live first_drawn =
+  max(0, min(@left / @lead_width - spare_leads, editor.shown.piece.leads - @most_drawn))
+
+pub live end_drawn = min(@first_drawn + @most_drawn, editor.shown.piece.leads)
+
+task watch_window {
+  loop {
+    await Window.wait_for(["resize"])
+    @window_width = Window.size().0
+  }
+}
 
 pub fn note_scroll(event: ScrollEvent) { (@left, @top) = (pixels(event.left), pixels(event.top)) }
 

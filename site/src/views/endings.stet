@@ -51,7 +51,7 @@ view Suggestion(ending: Ending) {
     on.click={adopt()}
   >
     <span class="lead-in">{lead_in(ending)}</span>
-    <span class="length">"{ending.changes} changes"</span>
+    <span class="length">{ending.changes.with_noun("change", "changes")}</span>
     <span class="route">
       for lead in ending.kept..ending.piece.leads {
         <span class="calls">
