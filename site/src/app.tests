@@ -37,3 +37,8 @@ test "the page fits a phone, even on twelve bells" {
     expect not tab.overflows_horizontally(css("html"))
   }
 }
+
+test "the page survives a person pressing things at random" {
+  set_time_limit(240s)
+  open_tab("/").run_random_steps(150)
+}

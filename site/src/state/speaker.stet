@@ -29,12 +29,24 @@ pub WebAudio is Speaker {
   fn strike(self, frequency: F64, delay: Duration) { sound_bell(frequency, delay) }
 }
 
-fn start_audio() {
+action start_audio() {
+  overlap if running
+
   if @audio is none and window.supports("AudioContext") { @audio = AudioContext() }
+  context = @audio else return
+
+  // A phone suspends the sound when it's locked or takes a call. If it won't resume, the rows
+  // still play silently, and the next press of Play tries again.
+  if context.state != :running {
+    await context.resume() catch _ {}
+  }
 }
 
 fn sound_bell(frequency: F64, delay: Duration) {
   context = @audio else return
+
+  // Blows that were queued during a suspension would all sound at once when it ended.
+  if context.state != :running and context.current_time > 0.0 { return }
   start = context.current_time + F64(delay.ms()) / 1000.0
   for partial in partials { sound(context, frequency, partial, start) }
 }

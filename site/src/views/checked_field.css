@@ -1,2 +1,16 @@
+.field { position: relative; display: grid; grid-template-columns: minmax(0, 1fr) }
 input { min-width: 0; min-height: 1.6rem; padding: 0 0.35rem; font: 0.78rem var(--font-rows) }
-small { grid-column: 1 / -1; order: 1; padding-block: 0.2rem; color: var(--destructive) }
+
+/* The reason floats, since pushing things down would move a button that's halfway through a click. */
+small {
+  position: absolute;
+  inset: calc(100% + 2px) 0 auto auto;
+  z-index: 2;
+  width: max-content;
+  max-width: 17rem;
+  padding: 0.3rem 0.5rem;
+  border-radius: 0.35rem;
+  background: var(--destructive-fill);
+  color: var(--destructive-foreground);
+  pointer-events: none;
+}

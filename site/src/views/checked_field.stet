@@ -21,16 +21,18 @@ pub view CheckedField(label: Str, text: Str, problem_with: fn(Text) -> Text?, on
     }
   }
 
-  <input
-    aria-label={label}
-    aria-invalid={@problem is not none}
-    spellcheck="false"
-    autocomplete="off"
-    value={@typed else "{text}"}
-    on.input={@typed = value}
-    on.change={finish()}
-    on.blur={finish()}
-    on.keydown.escape={start_over()}
-  />
-  if @problem is some(message) { <small role="alert">{message}</small> }
+  <div class="field">
+    <input
+      aria-label={label}
+      aria-invalid={@problem is not none}
+      spellcheck="false"
+      autocomplete="off"
+      value={@typed else "{text}"}
+      on.input={@typed = value}
+      on.change={finish()}
+      on.blur={finish()}
+      on.keydown.escape={start_over()}
+    />
+    if @problem is some(message) { <small role="alert">{message}</small> }
+  </div>
 }

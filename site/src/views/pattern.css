@@ -27,4 +27,4 @@ li.altered { background: color-mix(in srgb, var(--call) 18%, transparent) }
 .remove { display: grid; place-items: center; height: 1.6rem; padding: 0; color: var(--muted-foreground) }
 .remove:hover { color: var(--destructive) }
 
-.notation { display: grid; gap: 0.3rem }
+.notation { display: grid; gap: 0.3rem; padding-bottom: 2.5rem }

@@ -1,8 +1,8 @@
-.transport { display: flex; flex-wrap: wrap; align-items: center; gap: 0.5rem 1rem }
+.transport { display: flex; flex-wrap: wrap; align-items: center; gap: 0.5rem 0.7rem }
 .group { display: flex; align-items: center; gap: 0.25rem }
 .play { width: 5.8rem; border-radius: 2rem }
 
-.bells { display: flex; max-width: 18.5rem }
+.bells { display: flex; max-width: 17.5rem }
 .bell { flex: 0 1 auto; width: 2.2rem; min-width: 0; height: 2.4rem; padding: 0.1rem; color: #d9ae4e; background: none }
 .bell:hover { color: #e8c470 }
 .bell[aria-pressed="true"] { color: #2a6fd0 }
@@ -26,4 +26,4 @@ q {
 }
 
 .pace { display: flex; align-items: center; gap: 0.5rem; font-size: 0.85rem; font-weight: normal }
-.pace input { width: 6rem }
+.pace input { width: 5rem }
