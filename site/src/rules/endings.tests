@@ -1,5 +1,6 @@
+import ./change { BellCount, Change }
 import ./library { called, first_piece, plain_courses }
-import ./method { Call }
+import ./method { Call, Method, Step }
 import ./written { write }
 
 fn suggested(piece: Piece) -> List<(Int, Text, Int)> {
@@ -62,4 +63,22 @@ test "the first ending is as short as any" (is_grandsire: Bool, start: [Call?; 4
     some(changes) => expect best.0 == 4 and best.2 == changes
     none => expect best.0 < 4 or best.1.size > 8
   }
+}
+
+test "a pattern that a person makes up is searched without mishap" (
+  is_on_five: Bool,
+  first: [u8; 3],
+  rest: [[u8; 3]; 3],
+  leads: u8,
+) {
+  set_time_limit(120s)
+  bells: BellCount = if is_on_five { 5 } else { 4 }
+  steps = ([first] + rest[..leads % 4]).map(bits => {
+    changes = bits.map(pairs => Change.picking(bells, pair => (pairs >> pair) & 1 == 1))
+    Step { plain: changes[0], bob: changes[1], single: changes[2] }
+  })
+
+  piece = Piece.plain("", Method.of(bells, steps) else panic("the swaps fit"), leads % 7 + 1)
+  lengths = suggest_endings(piece).map(ending => ending.changes)
+  expect lengths.is_sorted() and lengths.size <= 4
 }
