@@ -25,6 +25,15 @@ test "the blue line runs through the heaviest bell" {
   expect tab.attribute(css("#lead-1 .trace"), "d") == "M{points.join("L")}"
 }
 
+test "the gold line runs through the treble, and a rule shows where each call takes effect" {
+  tab = open_tab("/")
+  expect (tab.attribute(css("#lead-2 .treble"), "d") else "").starts_with("M35 10L50 30L65 50")
+  expect tab.attribute(css("#row-12"), "transform") == "translate(0 240)"
+  expect tab.attribute(css("#rule-1-1"), "y1") == "240"
+  expect [1, 2, 4].map(lead => tab.attribute(css("#rule-{lead}-1"), "data-call") else "")
+    == ["bob", "", "single"]
+}
+
 test "the page fits a phone, even on twelve bells" {
   tab = open_tab("/")
   tab.resize(375, 740)

@@ -1,5 +1,5 @@
 import test_tabs { BrowserTab, css, open_tab, wait }
-import ./helpers { calls, verdict }
+import ./helpers { calls, enter, verdict }
 
 with test_tabs
 
@@ -41,4 +41,16 @@ test "the repeats are listed in stretches, which lead to their rows" {
   expect tab.texts(css("[aria-label='Repeated rows'] li")) == ["Rows 60–71 repeat rows 24–35"]
   tab.click("rows 24–35")
   expect tab.texts(css(".current .count")) == ["24"]
+}
+
+test "a pattern that doubles back is said to, and gets no ending" {
+  tab = opened()
+  tab.click("Clear calls")
+  enter(tab, "Leads", "1")
+  tab.click("Pattern")
+  enter(tab, "Place notation", "x16xx16")
+  tab.click("Check")
+  wait(1s)
+  expect tab.texts(css("[aria-label='Repeated rows'] li")) == ["Rows 4–5 repeat rows 1–2, backward"]
+  expect tab.is_visible("No short ending was found. Try changing an earlier call, or the pattern.")
 }

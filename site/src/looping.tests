@@ -32,6 +32,8 @@ test "a lead, a shift-click and the slider each set the loop" {
   expect looped(tab) == ("17", "30")
   tab.type("End of the loop", "50")
   expect looped(tab) == ("17", "50")
+  tab.click("Back to the start")
+  expect tab.texts(css("#position")) == ["Row 17 of 72"]
   expect tab.attribute(css(".loop"), "x") == "17" and tab.attribute(css(".loop"), "width") == "33"
 }
 

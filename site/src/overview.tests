@@ -18,6 +18,8 @@ test "the overview traces the bell, and marks each call at its row" {
   expect path.starts_with("M0 104L1 91L2 79L3 66L4 54L5 42L6 42L7 54") and path.ends_with("L72 54")
   expect tab.texts(css(".marks i[style*='left: 50%']")) == ["B"]
   expect tab.texts(css(".marks i")).sorted() == ["B", "B", "S", "S"]
+  tab.click("Trace bell 2")
+  expect (tab.attribute(css(".followed"), "d") else "").starts_with("M0 54L1 42L2 42L3 54")
 }
 
 test "a click on the overview brings that part of a long piece into the timeline" {

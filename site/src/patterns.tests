@@ -16,6 +16,10 @@ test "pressing between two places swaps them, and releases their other partners"
   expect tab.value("Pairs of change 1") == "2-3 5-6" and row(tab, 1) == "132465"
   expect tab.value("Place notation") == "14.16x16x16x16x16x12" and calls(tab) == "BPBSSP"
   expect tab.is_visible("Your own pattern")
+  lines = [1, 2, 3].map(
+    place => tab.attribute(css("li:first-child .swaps path:nth-of-type({place})"), "d") else ""
+  )
+  expect lines == ["M1 0C1 1 1 1 1 2", "M3 0C3 1 5 1 5 2", "M5 0C5 1 3 1 3 2"]
   tab.click("Undo")
   expect row(tab, 1) == "214365" and tab.value("Pairs of change 1") == "1-2 3-4 5-6"
 }

@@ -83,3 +83,14 @@ test "the timeline keeps up with the playhead" {
   wait(9s)
   expect tab.bounding_box(css(".current")).overlaps(tab.bounding_box(css("#timeline")))
 }
+
+test "“That's all” is called only if the bells are coming home" {
+  tab = open_tab("/")
+  tab.click(css("#row-71"))
+  tab.click("Play")
+  expect tab.count(css("q")) == 0
+  tab.click("Clear calls")
+  tab.click("Remove the last lead")
+  tab.click(css("#row-59"))
+  expect tab.texts(css("q")) == ["That's all!"]
+}
