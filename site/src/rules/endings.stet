@@ -68,8 +68,6 @@ fn finish(original: Piece, kept: Int, route: Route) -> Ending? {
     invariant carries_on(piece, original, kept)
 
     for point, call in calls {
-      invariant carries_on(piece, original, kept)
-
       if call is some(made) { piece.place(Spot { lead: kept + offset, point }, made) }
     }
   }
