@@ -1,5 +1,8 @@
+import json
 import test_tabs { BrowserTab, css, open_blank_tab, open_tab, wait }
 import ./helpers { calls, enter, open_piece, verdict }
+import ./rules/shelf { Shelf }
+import ./rules/sketches { scrambled_piece }
 
 with test_tabs
 
@@ -9,6 +12,16 @@ test "the piece is still there after a reload" {
   tab.click("Row 24: no call")
   tab.reload()
   expect tab.value("Title") == "For Sunday" and calls(tab) == "BBBSSP"
+}
+
+test "a made-up piece that was saved is opened, and saved again with only the edit" {
+  var shelf = Shelf { open: scrambled_piece(each(0..9)) }
+  tab = open_blank_tab()
+  tab.store(:local, "pieces", json.encode(shelf))
+  tab.visit("/")
+  enter(tab, "Title", "After")
+  shelf.open.title = "After"
+  expect json.decode<Shelf>(tab.stored(:local, "pieces") else "") == shelf
 }
 
 test "opening another piece puts by one that was worked on, and no other" {
@@ -52,6 +65,15 @@ test "two tabs show the same piece, and Undo in one can't erase the other's work
   second.click("Row 72: no call")
   wait(1s)
   expect calls(first) == "BBBSSB" and first.is_disabled("Undo")
+}
+
+test "two tabs that take turns with no pause lose no edit" {
+  tabs = [open_tab("/"), open_tab("/")]
+  tabs[0].click("Row 24: no call")
+  tabs[1].click("Row 72: no call")
+  tabs[0].click("Row 12: Bob")
+  wait(1s)
+  expect tabs.map(tab => calls(tab)) == ["SBBSSB", "SBBSSB"]
 }
 
 test "a damaged save is reported, and the page still works" {

@@ -1,5 +1,7 @@
 import test_tabs { css, open_tab, wait }
 import ./helpers { calls, enter, open_piece }
+import ./rules/link
+import ./rules/sketches { scrambled_piece }
 
 with test_tabs
 
@@ -9,12 +11,12 @@ test "a link opens the piece for a friend, without losing what they were working
   tab.click("Row 72: no call")
   tab.click("Copy a link")
   wait(1s)
-  link = tab.copied() else ""
-  expect link.starts_with("http")
+  copied = tab.copied() else ""
+  expect copied.starts_with("http")
 
   friend = open_tab("/", browser: "friend")
   enter(friend, "Title", "The friend's own")
-  friend.visit("/#{link.cut('#').1 else ""}")
+  friend.visit("/#{copied.cut('#').1 else ""}")
   wait(1s)
   expect friend.value("Title") == "Bells & whistles ♪ #1?>" and calls(friend) == "BPBSSB"
 
@@ -24,6 +26,14 @@ test "a link opens the piece for a friend, without losing what they were working
   expect calls(friend) == "PPPPPP"
   open_piece(friend, "My other pieces", "The friend's own")
   expect calls(friend) == "BPBSSP"
+}
+
+test "a made-up piece that arrives in a link is passed on in the same link" {
+  fragment = link.fragment_for(scrambled_piece(each(0..9)))
+  tab = open_tab("/#{fragment}")
+  tab.click("Copy a link")
+  wait(1s)
+  expect (tab.copied() else "").cut('#').1 == fragment
 }
 
 test "a link that was cut short is reported" {
