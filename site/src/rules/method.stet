@@ -14,6 +14,10 @@ pub data Step { plain: Change, bob: Change, single: Change }
 pub fn Step.always(change: Change) -> Step { Step { plain: change, bob: change, single: change } }
 
 pub fn Step.rung_with(self, call: Call?) -> Change {
+  claim if call is none { result == @plain }
+  claim if call == some(:bob) { result == @bob }
+  claim if call == some(:single) { result == @single }
+
   match call {
     some(:bob) => @bob
     some(:single) => @single
@@ -21,7 +25,19 @@ pub fn Step.rung_with(self, call: Call?) -> Change {
   }
 }
 
-pub fn Step.is_altered_by(self, call: Call) -> Bool { @rung_with(call) != @plain }
+// The call rings something other than the plain change at this step.
+pub spec fn alters(call: Call, step: Step) -> Bool {
+  match call {
+    :bob => step.bob != step.plain
+    :single => step.single != step.plain
+  }
+}
+
+pub fn Step.is_altered_by(self, call: Call) -> Bool {
+  claim result == alters(call, self)
+
+  @rung_with(call) != @plain
+}
 
 fn Step.fits(self, bells: BellCount) -> Bool {
   @plain.fits(bells) and @bob.fits(bells) and @single.fits(bells)
@@ -29,6 +45,18 @@ fn Step.fits(self, bells: BellCount) -> Bool {
 
 // A run of steps that a call can alter. One call covers the whole run.
 pub data CallPoint { first: Size, last: Size }
+
+// The points are the longest runs of steps that some call alters, in order. That leaves no choice.
+spec fn are_points_of(points: [CallPoint], steps: [Step]) -> Bool {
+  are_apart = every later in 0..points.size {
+    every earlier in 0..later { points[earlier].last + 1 < points[later].first }
+  }
+
+  are_apart and every index, step in steps {
+    is_covered = any point in points { point.first <= index <= point.last }
+    is_covered == (alters(:bob, step) or alters(:single, step))
+  }
+}
 
 pub type Method {
   pub readonly bells: BellCount,
@@ -38,15 +66,20 @@ pub type Method {
   claim 1 <= @steps.size <= longest_lead
   claim every step in @steps { step.fits(@bells) }
   claim every point in @points { point.first <= point.last < @steps.size }
+  claim are_points_of(@points, @steps)
 
 // Returns none if the lead is empty or too long, or if it swaps places that there are no bells for.
 pub fn Method.of(bells: BellCount, steps: [Step]) -> Method? {
+  claim (result is not none) == (1 <= steps.size <= 64 and every step in steps { step.fits(bells) })
+  claim if result is some(method) { method.bells == bells and method.steps == steps }
+
   if not (1 <= steps.size <= longest_lead and steps.all(step => step.fits(bells))) { return none }
   Method { bells, steps: steps.list(), points: find_points(steps) }
 }
 
 fn find_points(steps: [Step]) -> List<CallPoint> {
   claim every point in result { point.first <= point.last < steps.size }
+  claim are_points_of(result, steps)
 
   var points = List<CallPoint>()
   for index, step in steps {
@@ -63,6 +96,9 @@ fn find_points(steps: [Step]) -> List<CallPoint> {
 
 // Which of the lead's call points covers this step, if any does.
 pub fn Method.point_at(self, step: Int) -> Int? {
+  claim if result is some(point) { 0 <= point < @points.size }
+  claim every point, run in @points { (result == some(point)) == (run.first <= step <= run.last) }
+
   @points.find_where(point => point.first <= step <= point.last)
 }
 
@@ -77,11 +113,18 @@ pub fn Method.point_like(self, earlier: Method, point: Int) -> Int? {
 
 // A call is allowed where it would alter something.
 pub fn Method.allows(self, point: Int, call: Call) -> Bool {
+  claim result
+    == (0 <= point < @points.size and any index, step in @steps {
+      @points[point].first <= index <= @points[point].last and alters(call, step)
+    })
+
   @points.get(point) is some(run)
     and @steps[run.first..run.last + 1].any(step => step.is_altered_by(call))
 }
 
 pub fn Method.has_point_for(self, call: Call) -> Bool {
+  claim result == any point in 0..@points.size { @allows(point, call) }
+
   @steps.any(step => step.is_altered_by(call))
 }
 
