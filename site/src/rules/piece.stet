@@ -135,9 +135,23 @@ pub fn Piece.set_method(edit self, method: Method) {
   self = piece
 }
 
+// The change at this index is one of the spot's own steps, in the spot's own lead.
+pub spec fn Piece.covers(self, spot: Spot, index: Int) -> Bool {
+  start = spot.lead * @method.steps.size
+  @method.points.get(spot.point) is some(run) and start + run.first <= index <= start + run.last
+}
+
 // The change that's rung after this many others.
 pub fn Piece.change_at(self, index: Size) -> Change {
+  spec asked = @method.steps[index % @method.steps.size]
   claim result.fits(@method.bells)
+
+  // A call alters its own steps of its own lead, and every other step is plain.
+  claim every spot, made in @calls {
+    if @covers(spot, index) { result == asked.rung_with(made) }
+  }
+
+  claim result == asked.plain or any spot, _ in @calls { @covers(spot, index) }
 
   (lead, step) = (index / @method.steps.size, index % @method.steps.size)
   call = if @method.point_at(step) is some(point) { @call_at(Spot { lead, point }) } else { none }

@@ -2,7 +2,7 @@
 // from a Ringing, and only `ring` makes one.
 import ./piece { Piece }
 import ./row { Row, is_made_by, is_one_step }
-import ./truth { Repeat, find_repeats, is_real, is_repeated }
+import ./truth { Repeat, find_repeats, is_in_order, is_real, is_repeated }
 
 // The rows from `first` to `last`, including both.
 pub data Span { first: Int, last: Int }
@@ -23,10 +23,16 @@ pub type Ringing {
     is_made_by(@piece.change_at(index - 1), @rows[index - 1], @rows[index])
   }
   // Every lead is rung, and only a homecoming cuts the last one short.
-  claim 0 <= @piece.full_length() - (@rows.size - 1) < @piece.method.steps.size
-  claim @rows.size - 1 == @piece.full_length() or @rows[@rows.size - 1] == @rows[0]
+  claim 0 <= @piece.leads * @piece.method.steps.size - (@rows.size - 1) < @piece.method.steps.size
+  claim @rows.size - 1 == @piece.leads * @piece.method.steps.size
+    or @rows[@rows.size - 1] == @rows[0]
+  // The bells never ring on past rounds in the last lead.
+  claim every index in 1..@rows.size - 1 {
+    if index > (@piece.leads - 1) * @piece.method.steps.size { @rows[index] != @rows[0] }
+  }
   // The repeats that are reported are real, and none is missed.
   claim every repeat in @repeats { is_real(@rows, repeat) }
+  claim is_in_order(@repeats)
   claim every index in 0..@rows.size {
     if is_repeated(@rows, index) { @repeats.any(repeat => repeat.again == index) }
   }
@@ -55,7 +61,12 @@ fn rows_of(piece: Piece) -> List<Row> {
 pub fn Ringing.changes(self) -> Int { @rows.size - 1 }
 
 // The bells can only come home if they've left, which takes two changes.
-pub fn Ringing.comes_home(self) -> Bool { @changes() >= 2 and @rows[@changes()] == @rows[0] }
+pub fn Ringing.comes_home(self) -> Bool {
+  spec is_rounds = every place, bell in @rows[@rows.size - 1].bells { bell == place + 1 }
+  claim result == (@rows.size > 2 and is_rounds)
+
+  @changes() >= 2 and @rows[@changes()] == @rows[0]
+}
 
 pub fn Ringing.is_approved(self) -> Bool {
   spec last = @rows.size - 1

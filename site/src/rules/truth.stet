@@ -17,9 +17,17 @@ pub spec fn is_real(rows: [Row], repeat: Repeat) -> Bool {
     and rows.find(rows[repeat.again]) == Int(repeat.first)
 }
 
+// None is counted twice, and the first in the list is the first that's rung.
+pub spec fn is_in_order(repeats: [Repeat]) -> Bool {
+  every later in 0..repeats.size {
+    every earlier in 0..later { repeats[earlier].again < repeats[later].again }
+  }
+}
+
 // Lists the repeats in the order that they're rung.
 pub fn find_repeats(rows: [Row]) -> List<Repeat> {
   claim every repeat in result { is_real(rows, repeat) }
+  claim is_in_order(result)
   claim every index in 0..rows.size {
     if is_repeated(rows, index) { result.any(repeat => repeat.again == index) }
   }
@@ -28,7 +36,8 @@ pub fn find_repeats(rows: [Row]) -> List<Repeat> {
   for index, row in rows {
     invariant every seen, first in first_rung { first < index and rows.find(seen) == Int(first) }
     invariant every earlier in 0..index { first_rung.has(rows[earlier]) }
-    invariant every repeat in repeats { is_real(rows, repeat) }
+    invariant every repeat in repeats { is_real(rows, repeat) and repeat.again < index }
+    invariant is_in_order(repeats)
     invariant every earlier in 0..index {
       if is_repeated(rows, earlier) { repeats.any(repeat => repeat.again == earlier) }
     }
