@@ -28,6 +28,9 @@ pub Piece is StandIn {
 }
 
 pub fn Piece.plain(title: Str, method: Method, leads: LeadCount) -> Piece {
+  claim result.title == title and result.method == method and result.leads == leads
+  claim result.calls.is_empty()
+
   Piece { title, method, leads, calls: Map() }
 }
 
@@ -43,6 +46,16 @@ pub fn Piece.allows(self, spot: Spot, call: Call) -> Bool {
 }
 
 pub fn Piece.call_at(self, spot: Spot) -> Call? { copy @calls.get(spot) }
+
+spec fn Piece.differs_only_in_calls(self, before: Piece) -> Bool {
+  @title == before.title and @method == before.method and @leads == before.leads
+}
+
+spec fn Piece.differs_only_at(self, spot: Spot, before: Piece) -> Bool {
+  @differs_only_in_calls(before) and every other: Spot {
+    other == spot or @calls.get(other) == before.calls.get(other)
+  }
+}
 
 pub fn Piece.spots_in(self, lead: Int) -> List<Spot> {
   List.filled_by(@method.points.size, point => Spot { lead, point })
@@ -60,20 +73,35 @@ pub fn Piece.last_row_of(self, spot: Spot) -> Int {
 // Makes this call at the spot, in place of any other. It does nothing where that isn't allowed.
 pub fn Piece.place(edit self, spot: Spot, call: Call) {
   claim @call_at(spot) == if @allows(spot, call) { some(call) } else { old @call_at(spot) }
-  claim every other: Spot {
-    other == spot or @call_at(other) == (old self).call_at(other)
-  }
+  claim @differs_only_at(spot, old self)
 
   if @allows(spot, call) { @calls[spot] = call }
 }
 
-pub fn Piece.clear(edit self, spot: Spot) { _ = @calls.swap_remove(spot) }
+pub fn Piece.clear(edit self, spot: Spot) {
+  claim @call_at(spot) is none and @differs_only_at(spot, old self)
+
+  _ = @calls.swap_remove(spot)
+}
 
 // Takes the calls out of this lead and all the later ones.
-pub fn Piece.clear_from(edit self, lead: Int) { @calls.retain((spot, _) => spot.lead < lead) }
+pub fn Piece.clear_from(edit self, lead: Int) {
+  claim @differs_only_in_calls(old self)
+  claim every spot: Spot {
+    @call_at(spot) == if spot.lead < lead { (old self).call_at(spot) } else { none }
+  }
+
+  @calls.retain((spot, _) => spot.lead < lead)
+}
 
 // Steps through the calls that the spot allows, and then back to none.
 pub fn Piece.cycle(edit self, spot: Spot) {
+  spec was = (old self).call_at(spot)
+  claim @differs_only_at(spot, old self)
+  claim (@call_at(spot) == some(:bob)) == (was is none and @allows(spot, :bob))
+  claim (@call_at(spot) == some(:single))
+    == (@allows(spot, :single) and (was == some(:bob) or (was is none and not @allows(spot, :bob))))
+
   current = @call_at(spot)
   later = Call.all.filter(call => current is not some(made) or Int(call) > Int(made))
   match later.first_where(call => @allows(spot, call)) {
@@ -83,6 +111,12 @@ pub fn Piece.cycle(edit self, spot: Spot) {
 }
 
 pub fn Piece.can_move(self, from: Spot, to: Spot) -> Bool {
+  // There's a call to move, and each call that moves is allowed where it lands.
+  claim result
+    == (@calls.has(from) and every spot, made in @calls {
+      (spot != from or @allows(to, made)) and (spot != to or @allows(from, made))
+    })
+
   call = @call_at(from) else return false
   @allows(to, call) and (@call_at(to) is not some(displaced) or @allows(from, displaced))
 }
@@ -99,6 +133,8 @@ pub fn Piece.move(edit self, from: Spot, to: Spot) {
     other == from or other == to or @call_at(other) == (old self).call_at(other)
   }
 
+  claim @differs_only_in_calls(old self)
+
   if not @can_move(from, to) { return }
   (moved, displaced) = (@call_at(from), @call_at(to))
   if displaced is some(call) { @place(from, call) } else { @clear(from) }
@@ -107,6 +143,8 @@ pub fn Piece.move(edit self, from: Spot, to: Spot) {
 
 // The nearest spot that this one's call can move to. `direction` is 1 for later or -1 for earlier.
 pub fn Piece.next_move(self, from: Spot, direction: Int) -> Spot? {
+  claim if result is some(to) { @can_move(from, to) }
+
   points = @method.points.size
   var index = from.lead * points + from.point + direction
   while 0 <= index < @leads * points {
@@ -120,6 +158,11 @@ pub fn Piece.next_move(self, from: Spot, direction: Int) -> Spot? {
 
 // Adds plain leads at the end, or takes leads off along with their calls.
 pub fn Piece.set_leads(edit self, leads: LeadCount) {
+  claim @leads == leads and @title == old @title and @method == old @method
+  claim every spot: Spot {
+    @call_at(spot) == if spot.lead < leads { (old self).call_at(spot) } else { none }
+  }
+
   @clear_from(leads)
   @leads = leads
 }

@@ -1,5 +1,6 @@
 import ./library { called }
 import ./notation { write_pairs }
+import ./sketches { Sketch, every_spot }
 import ./written { write }
 
 fn at(lead: Int, point: Int = 0) -> Spot { Spot { lead, point } }
@@ -30,6 +31,16 @@ test "a moved call trades places with the one that it lands on" {
   piece.move(at(1), at(1))
   piece.move(at(2), at(3))
   expect write(piece).calls == "PSB"
+}
+
+test "an arrow key finds the nearest spot that the call can move to" (sketch: Sketch) {
+  piece = sketch.small_piece()
+  spots = every_spot(piece)
+  for index, from in spots {
+    expect piece.next_move(from, 1)
+      == spots[index + 1..].first_where(to => piece.can_move(from, to))
+    expect piece.next_move(from, -1) == spots[..index].last_where(to => piece.can_move(from, to))
+  }
 }
 
 test "cycling goes through the calls that are allowed" {

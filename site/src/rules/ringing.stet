@@ -1,6 +1,6 @@
 // Works out every row of a piece, and judges it. All that the page draws, plays or prints comes
 // from a Ringing, and only `ring` makes one.
-import ./piece { Piece }
+import ./piece { Piece, Spot }
 import ./row { Row, is_made_by, is_one_step }
 import ./truth { Repeat, find_repeats, is_in_order, is_real, is_repeated }
 
@@ -87,3 +87,45 @@ pub fn Ringing.span_of(self, lead: Int) -> Span {
 
 // The lead whose changes make this row. The opening row goes with the first.
 pub fn Ringing.lead_of(self, row: Int) -> Int { max(row - 1, 0) / @piece.method.steps.size }
+
+// Two callings of a method have the same rows for as long as they have the same calls.
+pub proof fn rows_agree_until(a: Ringing, b: Ringing, last: Size) {
+  require a.piece.method == b.piece.method
+  require last < a.rows.size and last < b.rows.size
+  require every spot: Spot {
+    if any index in 0..last { a.piece.covers(spot, index) } {
+      a.piece.call_at(spot) == b.piece.call_at(spot)
+    }
+  }
+
+  claim every row in 0..=last { a.rows[row] == b.rows[row] }
+
+  if last > 0 {
+    rows_agree_until(a, b, last - 1)
+    prove a.piece.change_at(last - 1) == b.piece.change_at(last - 1)
+    prove a.rows[last].bells == b.rows[last].bells
+  }
+}
+
+fn moved(take piece: Piece, from: Spot, to: Spot) -> Piece {
+  piece.move(from, to)
+  piece
+}
+
+// Moving a call leaves every row before the two spots as it was.
+pub proof fn a_move_keeps_earlier_rows(
+  before: Ringing,
+  after: Ringing,
+  from: Spot,
+  to: Spot,
+  row: Size,
+) {
+  spec piece = before.piece
+
+  require piece.can_move(from, to) and after.piece == moved(piece, from, to)
+  require row < piece.first_row_of(from) and row < piece.first_row_of(to)
+
+  claim after.rows.get(row) == before.rows.get(row)
+
+  rows_agree_until(before, after, min(row, min(before.changes(), after.changes())))
+}
