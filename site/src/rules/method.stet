@@ -102,15 +102,6 @@ pub fn Method.point_at(self, step: Int) -> Int? {
   @points.find_where(point => point.first <= step <= point.last)
 }
 
-// Which of this method's call points stands for one in the version before an edit. It's the one
-// that has as many steps before it or after it, since an edit can add or remove steps on one side.
-pub fn Method.point_like(self, earlier: Method, point: Int) -> Int? {
-  if @points.size == earlier.points.size { return point }
-  run = try earlier.points.get(point)
-  shift = @steps.size - earlier.steps.size
-  @point_at(run.first) else @point_at(run.last) else @point_at(run.last + shift)
-}
-
 // A call is allowed where it would alter something.
 pub fn Method.allows(self, point: Int, call: Call) -> Bool {
   claim result

@@ -1,6 +1,7 @@
 // A piece is a method, a number of leads, and the calls that the conductor makes along the way.
 import ./change { Change }
 import ./method { Call, Method }
+import ./reshaping { Reshaped }
 import ./written { Written, write }
 
 // This is room for a full peal of any of the usual methods.
@@ -167,15 +168,96 @@ pub fn Piece.set_leads(edit self, leads: LeadCount) {
   @leads = leads
 }
 
-// Carries the calls over to the new method, apart from those that it has no place for.
-pub fn Piece.set_method(edit self, method: Method) {
-  var piece = Piece.plain(@title, method, @leads)
-  for spot, call in @calls {
-    point = method.point_like(@method, spot.point) else continue
-    piece.place(Spot { ..spot, point }, call)
+// The edit takes the call at `from` to this spot of the new method.
+spec fn Piece.lands_at(self, reshaped: Reshaped, from: Spot, to: Spot) -> Bool {
+  @calls.get(from) is some(call)
+    and to.lead == from.lead
+    and reshaped.point_for(@method, from.point, call) == some(to.point)
+}
+
+// Carries the calls over to the new method, apart from those that it has no place for. If two
+// points have run together, the later one's call stays.
+pub fn Piece.set_method(edit self, reshaped: Reshaped) {
+  spec before = old self
+  claim @method == reshaped.method and @title == before.title and @leads == before.leads
+
+  // No call is made up, and none leaves its lead or its steps.
+  claim every spot, made in @calls {
+    any from, was in before.calls { was == made and before.lands_at(reshaped, from, spot) }
+  }
+
+  // A call that has a place is only lost to a later one that has the same place.
+  claim every from, _ in before.calls {
+    every spot: Spot {
+      if before.lands_at(reshaped, from, spot) {
+        any winner, made in before.calls {
+          winner.point >= from.point
+            and before.lands_at(reshaped, winner, spot)
+            and @call_at(spot) == made
+        }
+      }
+    }
+  }
+
+  // If the points are where they were, so is every call that's still allowed.
+  claim if @method.points == before.method.points
+      and @method.steps.size == before.method.steps.size {
+    every spot: Spot {
+      @call_at(spot)
+        == if before.call_at(spot) is some(made) and @allows(spot, made) {
+          some(made)
+        } else {
+          none
+        }
+    }
+  }
+
+  var piece = Piece.plain(@title, reshaped.method, @leads)
+  for lead in 0..@leads {
+    invariant piece.is_carried_from(self, reshaped, Spot { lead, point: 0 })
+
+    for point in 0..@method.points.size {
+      invariant piece.is_carried_from(self, reshaped, Spot { lead, point })
+
+      call = @call_at(Spot { lead, point }) else continue
+      to = reshaped.point_for(@method, point, call) else continue
+      piece.place(Spot { lead, point: to }, call)
+    }
   }
 
   self = piece
+}
+
+pub spec fn is_before(a: Spot, b: Spot) -> Bool {
+  a.lead < b.lead or (a.lead == b.lead and a.point < b.point)
+}
+
+// How far `set_method` has got: it has carried over the calls before `next`.
+spec fn Piece.is_carried_from(self, before: Piece, reshaped: Reshaped, next: Spot) -> Bool {
+  has_no_others = every spot, made in @calls {
+    any from, was in before.calls {
+      is_before(from, next)
+        and was == made
+        and before.lands_at(reshaped, from, spot)
+        and every rival, _ in before.calls {
+          if is_before(rival, next) and before.lands_at(reshaped, rival, spot) {
+            rival.point <= from.point
+          }
+        }
+    }
+  }
+
+  has_them_all = every from, _ in before.calls {
+    every spot: Spot {
+      if is_before(from, next) and before.lands_at(reshaped, from, spot) { @calls.has(spot) }
+    }
+  }
+
+  @method == reshaped.method
+    and @title == before.title
+    and @leads == before.leads
+    and has_no_others
+    and has_them_all
 }
 
 // The change at this index is one of the spot's own steps, in the spot's own lead.

@@ -1,11 +1,73 @@
 // The edits that a conductor can make to a method. Each returns none if it would leave the lead
 // empty or too long.
 import ./change { BellCount, Change }
-import ./method { Call, Method, Step }
+import ./method { Call, Method, Step, alters }
+
+// A method after an edit. Any steps that were added or taken out start at step `at`.
+pub data Reshaped { method: Method, at: Size = 0 }
+
+// Where a step of the earlier method is now, or none if it was taken out. The steps after `at` stay
+// as far from the lead's end as they were.
+pub fn Reshaped.step_for(self, earlier: Method, step: Size) -> Int? {
+  shifted = step + @method.steps.size - earlier.steps.size
+  if step < @at { step } else if shifted >= @at { shifted } else { none }
+}
+
+// The earlier method's step is now in this point, and the call alters it.
+pub spec fn Reshaped.still_alters(
+  self,
+  earlier: Method,
+  step: Size,
+  point: Int,
+  call: Call,
+) -> Bool {
+  @step_for(earlier, step) is some(now)
+    and @method.points.get(point) is some(run)
+    and run.first <= now <= run.last
+    and alters(call, @method.steps[now])
+}
+
+// Where a call at the earlier method's point goes. It follows the first of its steps that it
+// alters.
+pub fn Reshaped.point_for(self, earlier: Method, point: Size, call: Call) -> Int? {
+  require point < earlier.points.size
+  spec own = earlier.points[point]
+  claim if result is some(to) {
+    any step in own.first..=own.last { @still_alters(earlier, step, to, call) }
+  }
+
+  claim if result is none {
+    every step in own.first..=own.last {
+      every to in 0..@method.points.size { not @still_alters(earlier, step, to, call) }
+    }
+  }
+
+  run = earlier.points[point]
+  for step in run.first..run.last + 1 {
+    now = @step_for(earlier, step) else continue
+    if @method.steps.get(now)?.is_altered_by(call) == true { return @method.point_at(now) }
+  }
+
+  none
+}
+
+// Every step of the earlier method, but perhaps one, is unaltered and is where `step_for` says.
+spec fn Reshaped.keeps_steps_of(self, earlier: Method, but: Int?) -> Bool {
+  @method.bells == earlier.bells and every index, step in earlier.steps {
+    index == but or (@step_for(earlier, index) is some(now) and @method.steps.get(now) == step)
+  }
+}
 
 // Sets one change, as it's rung plain or with a call. A call that didn't alter a step still doesn't
 // after the plain change is edited.
-pub fn with_change(method: Method, index: Int, call: Call?, change: Change) -> Method? {
+pub fn with_change(method: Method, index: Int, call: Call?, change: Change) -> Reshaped? {
+  claim (result is not none) == (0 <= index < method.steps.size and change.fits(method.bells))
+  claim if result is some(edited) {
+    edited.keeps_steps_of(method, but: index)
+      and edited.step_for(method, index) == index
+      and edited.method.steps[index].rung_with(call) == change
+  }
+
   var steps = copy method.steps
   edit step = try steps.get(index)
   match call {
@@ -14,7 +76,7 @@ pub fn with_change(method: Method, index: Int, call: Call?, change: Change) -> M
     none => step = with_plain_change(step, change)
   }
 
-  Method.of(method.bells, steps)
+  Reshaped { method: try Method.of(method.bells, steps) }
 }
 
 fn with_plain_change(take step: Step, plain: Change) -> Step {
@@ -26,7 +88,7 @@ fn with_plain_change(take step: Step, plain: Change) -> Step {
 }
 
 // Replaces the whole plain lead. What the calls do stays as far from the lead's end as it was.
-pub fn with_plain_lead(method: Method, changes: [Change]) -> Method? {
+pub fn with_plain_lead(method: Method, changes: [Change]) -> Reshaped? {
   var steps = List<Step>()
   for index, change in changes {
     steps.push(match method.steps.get(index + method.steps.size - changes.size) {
@@ -35,29 +97,41 @@ pub fn with_plain_lead(method: Method, changes: [Change]) -> Method? {
     })
   }
 
-  Method.of(method.bells, steps)
+  Reshaped { method: try Method.of(method.bells, steps) }
 }
 
 // The new change differs from the one before it, since the same one twice would repeat a row.
-pub fn with_step_added(method: Method) -> Method? {
+pub fn with_step_added(method: Method) -> Reshaped? {
+  claim (result is none) == (method.steps.size == 64)
+  claim if result is some(edited) { edited.keeps_steps_of(method, but: none) }
+
   is_after_front_swap = method.steps[method.steps.size - 1].plain.swaps(0)
   change = Change.picking(method.bells, pair => pair > 0 or not is_after_front_swap)
-  Method.of(method.bells, method.steps + [Step.always(change)])
+  steps = method.steps + [Step.always(change)]
+  Reshaped { method: try Method.of(method.bells, steps), at: method.steps.size }
 }
 
-pub fn without_step(method: Method, index: Int) -> Method? {
-  Method.of(method.bells, method.steps[..index] + method.steps[index + 1..])
+pub fn without_step(method: Method, index: Int) -> Reshaped? {
+  claim (result is none) == (method.steps.size == 1)
+  claim if result is some(edited) {
+    edited.method.steps.size == method.steps.size - 1 and edited.keeps_steps_of(method, but: index)
+  }
+
+  claim if result is some(edited) { edited.step_for(method, index) is none }
+
+  steps = method.steps[..index] + method.steps[index + 1..]
+  Reshaped { method: try Method.of(method.bells, steps), at: index }
 }
 
 // Keeps the swaps that there are still bells for. New bells stay put until they're given some.
-pub fn with_bells(method: Method, bells: BellCount) -> Method? {
+pub fn with_bells(method: Method, bells: BellCount) -> Reshaped? {
   steps = method.steps.map(step => Step {
     plain: refit(step.plain, bells),
     bob: refit(step.bob, bells),
     single: refit(step.single, bells),
   })
 
-  Method.of(bells, steps)
+  Reshaped { method: try Method.of(bells, steps) }
 }
 
 fn refit(change: Change, bells: BellCount) -> Change {

@@ -1,10 +1,10 @@
 import ./library { called }
 import ./notation { read_pairs, read_places }
-import ./piece { Piece }
-import ./written { write }
+import ./piece { Piece, Spot }
+import ./written { Written, write }
 
-fn reshaped(take piece: Piece, method: Method?) -> Piece {
-  piece.set_method(method else panic("the edit was refused"))
+fn reshaped(take piece: Piece, edited: Reshaped?) -> Piece {
+  piece.set_method(edited else panic("the edit was refused"))
   piece
 }
 
@@ -39,10 +39,43 @@ test "calls don't jump to another point when theirs is removed" {
   expect write(reshaped(piece, without_step(piece.method, 8))).calls == "BP"
 }
 
+test "a shorter lead doesn't hand the calls of the part that it lost to the part that it kept" {
+  piece = called("Stedman Triples", "BPPS")
+  shorter = with_plain_lead(piece.method, read_places("1.3.7.1.3.1", 7))
+  expect write(reshaped(piece, shorter)).calls == "PS"
+}
+
+test "calls stay with their steps when one edit removes a point and splits another" {
+  written = Written {
+    title: "",
+    bells: 6,
+    plain: "x.x.x.x.x.x",
+    bob: "16.x.16.16.16.x",
+    single: "x.x.x.x.x.x",
+    leads: 2,
+    calls: "BPPB",
+  }
+
+  piece = written.piece() else panic("it's well written")
+  edited = with_plain_lead(piece.method, read_places("16.x.x.16.x.x", 6))
+  expect edited?.method.points.map(point => point.first) == [2, 4]
+  expect write(reshaped(piece, edited)).calls == "PPBP"
+}
+
+test "when two points run together the later call stays, whichever was made first" {
+  for order in [[0, 1], [1, 0]] {
+    var piece = called("Stedman Triples", "PP")
+    for _ in 0..4 { piece = reshaped(piece, without_step(piece.method, 3)) }
+    for point in order { piece.place(Spot { lead: 0, point }, Call.all[point]) }
+    expect write(piece).calls == "BS"
+    expect write(reshaped(piece, without_step(piece.method, 3))).calls == "S"
+  }
+}
+
 test "a new plain lead keeps the calls at its end" {
   method = called("Plain Bob Minor", "P").method
   cambridge = with_plain_lead(method, read_places("x36x14x12x36x14x56,12", 6))
-  expect cambridge == called("Cambridge Surprise Minor", "P").method
+  expect cambridge?.method == called("Cambridge Surprise Minor", "P").method
   expect with_plain_lead(method, read_places("x16".repeat(33), 6)) is none
 }
 
@@ -54,5 +87,5 @@ test "fewer bells keep the swaps that fit" {
 test "a change that's added alternates with the last" {
   piece = called("Little Bob Minor", "P")
   once = with_step_added(piece.method) else panic("there's room")
-  expect write(reshaped(piece, with_step_added(once))).plain == "x16x14x16x12x16"
+  expect write(reshaped(piece, with_step_added(once.method))).plain == "x16x14x16x12x16"
 }

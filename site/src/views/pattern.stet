@@ -3,9 +3,9 @@ import icons { Icon }
 import widgets/toasts
 import ../rules/change { BellCount, Change, fewest_bells, most_bells }
 import ../rules/library
-import ../rules/method { Call, Method, longest_lead }
+import ../rules/method { Call, longest_lead }
 import ../rules/notation
-import ../rules/reshaping
+import ../rules/reshaping { Reshaped }
 import ../rules/row { Row }
 import ../state/editor
 import ./checked_field { CheckedField }
@@ -15,7 +15,7 @@ const versions: List<Call?> = [none, :bob, :single]
 
 live method = editor.piece.method
 
-fn reshape(reshaped: Method?) {
+fn reshape(reshaped: Reshaped?) {
   wanted = reshaped else return toasts.show("A lead has from 1 to {longest_lead} changes.")
   calls_before = editor.piece.calls.size
   editor.change(it => it.set_method(wanted))
