@@ -40,6 +40,22 @@ test "a call that would come after the bells have stopped is faded, and isn't pr
   expect tab.is_visible("There are no calls in this piece.")
 }
 
+test "a call is faded too if the bells stop in its point, but before it alters anything" {
+  tab = open_tab("/")
+  enter(tab, "Leads", "1")
+  tab.click("Pattern")
+  enter(tab, "Place notation", "x16".repeat(6) + "x")
+  tab.click("With a single")
+  enter(tab, "Pairs of change 12", "1-2")
+  tab.click("Call sheet")
+  expect tab.texts(css("#length")) == ["12 changes in 1 lead"]
+  expect tab.texts(css(".unrung")) == ["Bob"] and tab.count(css(".marks i")) == 0
+  expect tab.is_visible("There are no calls in this piece.")
+  tab.click("Row 12: Bob")
+  expect tab.count(css(".unrung")) == 0 and tab.texts(css(".marks i")) == ["S"]
+  expect tab.texts(css("tbody td:nth-child(2)")) == ["Single"]
+}
+
 test "printing from anywhere gives the whole sheet, and nothing else" {
   tab = open_tab("/")
   open_piece(tab, "Examples", "Every row of Cambridge Minor")

@@ -1,8 +1,28 @@
 import ./library { called }
 import ./ringing { ring }
+import ./written { Written }
 
 test "a call that covers two changes brings up the row after both" {
   expect calling_of(ring(called("Grandsire Doubles", "PS")), 5) == [
     Cue { lead: 2, call: "Single", cue_number: 17, cue_row: "43152", new_row: "14325", place: 5 },
   ]
+}
+
+// The bob alters changes 3 to 5, and the single only the last of those.
+fn late_single(plain: Str, leads: Int, calls: Str) -> Ringing {
+  (bob, single) = ("{plain[..4]}12.12.12", "{plain[..8]}34")
+  ring(
+    Written { title: "", bells: 4, plain, bob, single, leads, calls }.piece()
+      else panic("it's well written")
+  )
+}
+
+test "a call is said two rows before its own first change, and not the other call's" {
+  cues = calling_of(late_single("x14.x14.x", 2, "BS"), 4)
+  expect cues.map(cue => (cue.call, cue.cue_number)) == [("Bob", 1), ("Single", 8)]
+}
+
+test "a call isn't printed if the bells stop in its point, but before it alters anything" {
+  ringing = late_single("x34.x34.x", 1, "S")
+  expect ringing.changes() == 4 and calling_of(ringing, 4).is_empty()
 }

@@ -1,6 +1,6 @@
 // A piece is a method, a number of leads, and the calls that the conductor makes along the way.
 import ./change { Change }
-import ./method { Call, Method }
+import ./method { Call, Method, alters }
 import ./reshaping { Reshaped }
 import ./written { Written, write }
 
@@ -62,13 +62,33 @@ pub fn Piece.spots_in(self, lead: Int) -> List<Spot> {
   List.filled_by(@method.points.size, point => Spot { lead, point })
 }
 
-// The number of the first row that a call at this spot would alter.
+// The number of the first row that any call at this spot could alter.
 pub fn Piece.first_row_of(self, spot: Spot) -> Int {
   spot.lead * @method.steps.size + @method.points[spot.point].first + 1
 }
 
 pub fn Piece.last_row_of(self, spot: Spot) -> Int {
   spot.lead * @method.steps.size + @method.points[spot.point].last + 1
+}
+
+// The call at this spot alters the change that makes this row.
+pub spec fn Piece.alters_row(self, spot: Spot, row: Int) -> Bool {
+  @calls.get(spot) is some(call)
+    and @covers(spot, row - 1)
+    and alters(call, @method.steps[row - 1 - spot.lead * @method.steps.size])
+}
+
+// The first row that the spot's call alters, which may be partway through its point. For a spot
+// that has no call, it's where the point begins.
+pub fn Piece.takes_effect_at(self, spot: Spot) -> Int {
+  claim if @calls.has(spot) {
+    @alters_row(spot, result) and every row in 0..result { not @alters_row(spot, row) }
+  }
+
+  call = @call_at(spot) else return @first_row_of(spot)
+  run = @method.points[spot.point]
+  unaltered = @method.steps[run.first..run.last + 1].find_where(step => step.is_altered_by(call))
+  @first_row_of(spot) + (unaltered else panic("a call is only allowed where it alters something"))
 }
 
 // Makes this call at the spot, in place of any other. It does nothing where that isn't allowed.

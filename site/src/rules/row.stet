@@ -47,6 +47,8 @@ pub fn Row.after(self, change: Change) -> Row {
 }
 
 pub fn Row.place_of(self, bell: Int) -> Int {
+  claim @bells.get(result) == bell
+
   @bells.find(bell) else panic("this row has no such bell")
 }
 

@@ -27,7 +27,7 @@ pub fn row_to_call_in(first_altered: Int) -> Int { max(0, first_altered - 2) }
 // The call that has been made by this row, and hasn't yet taken effect before it.
 pub fn call_in_the_air(ringing: Ringing, row: Int) -> Call? {
   for spot, call in ringing.piece.calls {
-    altered = ringing.piece.first_row_of(spot)
+    altered = ringing.piece.takes_effect_at(spot)
     if row_to_call_in(altered) <= row <= altered and altered <= ringing.changes() { return call }
   }
 

@@ -105,7 +105,7 @@ pub view Overview() {
     </svg>
     <div class="marks" aria-hidden="true">
       for spot, call in @ringing.piece.calls key spot {
-        row = @ringing.piece.first_row_of(spot)
+        row = @ringing.piece.takes_effect_at(spot)
         if row > @ringing.changes() { continue }
         <i data-call={call} style.left="{percent_at(row)}%">
           if @ringing.piece.leads <= most_lettered_leads { {call.letter} }

@@ -11,7 +11,7 @@ pub view SpotButton(spot: Spot) {
   <button
     id={spot_id(spot)}
     class="plain spot"
-    class.unrung={@row > editor.shown.changes()}
+    class.unrung={@piece.takes_effect_at(spot) > editor.shown.changes()}
     class.open={carrying.can_land_on(spot)}
     class.aimed={carrying.target == :spot(spot)}
     data-call={@call}
