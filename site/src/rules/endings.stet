@@ -2,6 +2,7 @@
 import ./piece { LeadCount, Piece, Spot }
 import ./ringing { Ringing, ring }
 import ./search { Route, Search }
+import ./truth { is_repeated }
 
 const most_suggested = 4
 
@@ -12,16 +13,32 @@ const leads_to_give_up = [0, 1, 2, 3, 4, 6, 8, 12]
 pub type Ending { pub readonly piece: Piece, pub readonly kept: Int, pub readonly changes: Int }
   claim ring(@piece).is_approved() and @changes == ring(@piece).changes()
 
-// The piece has the original's method, and its calls in the first `kept` leads.
+// The piece has the original's title and method, and its calls in the first `kept` leads.
 spec fn carries_on(piece: Piece, original: Piece, kept: Int) -> Bool {
-  piece.method == original.method and kept <= piece.leads and every spot: Spot {
-    spot.lead >= kept or piece.call_at(spot) == original.call_at(spot)
+  piece.title == original.title
+    and piece.method == original.method
+    and kept <= piece.leads
+    and every spot: Spot {
+      spot.lead >= kept or piece.call_at(spot) == original.call_at(spot)
+    }
+}
+
+// No more than twelve leads are given up, of those before the first repeat, or of all if there's
+// none.
+spec fn keeps_enough(ringing: Ringing, kept: Int) -> Bool {
+  is_near_a_repeat = any row in 0..ringing.rows.size {
+    is_repeated(ringing.rows, row) and row <= (kept + 13) * ringing.piece.method.steps.size
   }
+
+  0 <= kept <= ringing.piece.leads and (kept + 12 >= ringing.piece.leads or is_near_a_repeat)
 }
 
 // The shortest come first, and then those with the fewest calls. An approved piece gets none.
 pub fn suggest_endings(piece: Piece) -> List<Ending> {
   claim every ending in result { carries_on(ending.piece, piece, ending.kept) }
+  claim every ending in result { keeps_enough(ring(piece), ending.kept) }
+  claim every index in 1..result.size { result[index - 1].changes <= result[index].changes }
+  claim if ring(piece).is_approved() { result.is_empty() }
 
   ringing = ring(piece)
   if ringing.is_approved() { return [] }
@@ -37,6 +54,8 @@ pub fn suggest_endings(piece: Piece) -> List<Ending> {
 
 // Each proposal is a number of leads to keep, and a route to follow them.
 fn propose(ringing: Ringing) -> List<(Int, Route)> {
+  claim every proposal in result { keeps_enough(ringing, proposal.0) }
+
   first_repeat = ringing.repeats.first()
   true_leads = if first_repeat is some(repeat) {
     ringing.lead_of(repeat.again)
@@ -59,7 +78,9 @@ fn propose(ringing: Ringing) -> List<(Int, Route)> {
 }
 
 fn finish(original: Piece, kept: Int, route: Route) -> Ending? {
-  claim if result is some(ending) { carries_on(ending.piece, original, ending.kept) }
+  claim if result is some(ending) {
+    ending.kept == kept and carries_on(ending.piece, original, kept)
+  }
 
   var piece = copy original
   piece.set_leads(try LeadCount.of(kept + route.size))

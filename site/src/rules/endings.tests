@@ -1,6 +1,7 @@
 import ./change { BellCount, Change }
 import ./library { called, first_piece, plain_courses }
 import ./method { Call, Method, Step }
+import ./sketches { Sketch }
 import ./written { write }
 
 fn suggested(piece: Piece) -> List<(Int, Text, Int)> {
@@ -81,4 +82,49 @@ test "a pattern that a person makes up is searched without mishap" (
   piece = Piece.plain("", Method.of(bells, steps) else panic("the swaps fit"), leads % 7 + 1)
   lengths = suggest_endings(piece).map(ending => ending.changes)
   expect lengths.is_sorted() and lengths.size <= 4
+}
+
+// Each way to ring one more lead that has two calls at most.
+fn with_another_lead(piece: Piece) -> List<Piece> {
+  var longer = copy piece
+  longer.set_leads(piece.leads + 1)
+  var ways: List<Piece> = [longer]
+  for spot in longer.spots_in(piece.leads) {
+    for way in ways.filter(way => way.calls.size < piece.calls.size + 2) {
+      for call in Call.all.filter(call => way.allows(spot, call)) {
+        var more = copy way
+        more.place(spot, call)
+        ways.push(more)
+      }
+    }
+  }
+
+  ways
+}
+
+test "in a made-up pattern, no lead is given up while there's a short way home" (sketch: Sketch) {
+  set_time_limit(120s)
+  piece = Sketch { ..sketch, bells: 6, steps: sketch.steps.first_items(3) }.small_piece()
+  ringing = ring(piece)
+  first_repeat = ringing.repeats.first()
+  true_leads = first_repeat.map(it => ringing.lead_of(it.again)) else piece.leads
+  if ringing.is_approved() or first_repeat?.first == 0 or true_leads == 0 { return }
+
+  var start = copy piece
+  start.set_leads(true_leads)
+  one_more = with_another_lead(start)
+  ways = (one_more + one_more.flat_map(with_another_lead)).map(way => ring(way))
+  shortest = ways.filter(way => way.is_approved()).map(way => way.changes()).min() else return
+  expect suggest_endings(piece).first().map(it => (it.kept, it.changes)) == (true_leads, shortest)
+}
+
+test "a true piece that has no way on gives up as few leads as it has to" {
+  for (calls, kept) in [("BPPSPP", 5), ("PSPPBP", 4), ("PPSPBP", 3)] {
+    piece = called("Grandsire Doubles", calls)
+    expect ring(piece).repeats.is_empty()
+    expect shortest_by_brute_force("Grandsire Doubles", calls[..kept + 1], 12 - (kept + 1)) is none
+    best = suggested(piece)[0]
+    expect best.0 == kept
+      and best.2 == shortest_by_brute_force("Grandsire Doubles", calls[..kept], 6)
+  }
 }
