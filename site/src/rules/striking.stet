@@ -24,14 +24,18 @@ pub fn has_gap_after(row: Int) -> Bool { row % 2 == 0 }
 // A conductor calls two rows ahead, to give the band time.
 pub fn row_to_call_in(first_altered: Int) -> Int { max(0, first_altered - 2) }
 
-// The call that has been made by this row, and hasn't yet taken effect before it.
+// The call that has been made by this row, and hasn't yet taken effect before it. If there are
+// several, it's the one that was made last.
 pub fn call_in_the_air(ringing: Ringing, row: Int) -> Call? {
+  var latest: Call? = none, latest_row = 0
   for spot, call in ringing.piece.calls {
     altered = ringing.piece.takes_effect_at(spot)
-    if row_to_call_in(altered) <= row <= altered and altered <= ringing.changes() { return call }
+    if row_to_call_in(altered) <= row <= altered and latest_row < altered <= ringing.changes() {
+      (latest, latest_row) = (call, altered)
+    }
   }
 
-  none
+  latest
 }
 
 test "eight bells span an octave, and five are the top of six" {

@@ -1,0 +1,29 @@
+import ./calling { calling_of }
+import ./ringing { ring }
+import ./sketches { Sketch }
+import ./written { Written }
+
+test "each call on the sheet is shouted in the row that the sheet gives" (sketch: Sketch) {
+  ringing = ring(sketch.small_piece())
+
+  // Calls that alter the first two rows are both said in the opening one.
+  for cue in calling_of(ringing, 1).filter(cue => cue.cue_number > 0) {
+    expect call_in_the_air(ringing, cue.cue_number)?.label == cue.call
+  }
+}
+
+test "a call that's still in the air doesn't drown the next" {
+  written = Written {
+    title: "",
+    bells: 4,
+    plain: "x14x14x14",
+    bob: "x14x12x12",
+    single: "x14x34x34",
+    leads: 1,
+    calls: "BS",
+  }
+
+  ringing = ring(written.piece() else panic("it's well written"))
+  shouts = List.filled_by(7, row => "{call_in_the_air(ringing, row)?.letter else "-"}")
+  expect shouts.join("") == "--BBSSS"
+}
