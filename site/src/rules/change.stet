@@ -57,3 +57,11 @@ test "switching a pair on releases its neighbors, and switching it off leaves th
 }
 
 expect Change.picking(5, _ => true).pairs == [0, 2]
+
+test "a change that's toggled has that pair switched, and every pair apart from it as it was" {
+  (bits, pair) = (each(0..128), each(0..7))
+  before = Change.picking(8, other => (bits >> other) & 1 == 1)
+  after = before.toggled(8, pair)
+  expect after.swaps(pair) != before.swaps(pair)
+  expect after.pairs.filter(it => it != pair) == before.pairs.filter(it => (it - pair).abs() > 1)
+}

@@ -1,6 +1,7 @@
 import ./library { called }
 import ./notation { read_pairs, read_places }
 import ./piece { Piece, Spot }
+import ./sketches { Sketch }
 import ./written { Written, write }
 
 fn reshaped(take piece: Piece, edited: Reshaped?) -> Piece {
@@ -88,4 +89,28 @@ test "a change that's added alternates with the last" {
   piece = called("Little Bob Minor", "P")
   once = with_step_added(piece.method) else panic("there's room")
   expect write(reshaped(piece, with_step_added(once.method))).plain == "x16x14x16x12x16"
+}
+
+test "on another number of bells, every swap that fits is kept" (sketch: Sketch, bells: BellCount) {
+  before = sketch.piece().method
+  after = with_bells(before, bells)?.method else panic("the edit was refused")
+  for call in [none, some(Call.bob), some(Call.single)] {
+    expect after.changes(call).map(change => change.pairs)
+      == before.changes(call).map(change => change.pairs.filter(pair => pair + 2 <= bells))
+  }
+}
+
+test "a new plain lead is rung as it was typed, and no call comes of it" (
+  first: Sketch,
+  second: Sketch,
+) {
+  before = first.piece().method
+  typed = Sketch { ..second, bells: first.bells }.piece().method.changes(none)
+  after = with_plain_lead(before, typed)?.method else panic("the edit was refused")
+  expect after.changes(none) == typed
+  for from_end, step in after.steps.reversed() {
+    was = copy before.steps.reversed().get(from_end) else Step.always(step.plain)
+    expect step.bob == if was.bob == was.plain { step.plain } else { was.bob }
+    expect step.single == if was.single == was.plain { step.plain } else { was.single }
+  }
 }

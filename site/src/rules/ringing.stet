@@ -86,7 +86,12 @@ pub fn Ringing.span_of(self, lead: Int) -> Span {
 }
 
 // The lead whose changes make this row. The opening row goes with the first.
-pub fn Ringing.lead_of(self, row: Int) -> Int { max(row - 1, 0) / @piece.method.steps.size }
+pub fn Ringing.lead_of(self, row: Int) -> Int {
+  // Every row is in one of the leads that the timeline draws.
+  claim if 0 <= row < @rows.size { 0 <= result < @piece.leads and @span_of(result).has(row) }
+
+  max(row - 1, 0) / @piece.method.steps.size
+}
 
 // Two callings of a method have the same rows for as long as they have the same calls.
 pub proof fn rows_agree_until(a: Ringing, b: Ringing, last: Size) {

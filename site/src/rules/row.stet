@@ -54,7 +54,15 @@ pub fn Row.place_of(self, bell: Int) -> Int {
 
 pub fn symbol(bell: Int) -> Str { symbols[bell - 1..bell] }
 
-pub fn Row.text(self) -> Text { @bells.map(bell => "{symbol(bell)}").join("") }
+pub fn Row.text(self) -> Text {
+  claim result.size == @bells.size
+  claim every place, bell in @bells { result[place] == "1234567890ET"[bell - 1] }
+
+  var text = ""
+  for bell in @bells { text.add(symbol(bell)) }
+
+  text
+}
 
 test "a change swaps places, whichever bells are in them" {
   first = Row.rounds(6).after(Change.picking(6, _ => true))

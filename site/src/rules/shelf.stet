@@ -24,5 +24,8 @@ pub fn Shelf.switch_to(edit self, piece: Piece) {
 }
 
 pub fn Shelf.discard_open(edit self) {
+  // Deleting a piece deletes no other.
+  claim (old @others).is_empty() or [@open] + @others == old @others
+
   @open = if @others.is_empty() { library.first_piece() } else { @others.remove(0) }
 }

@@ -20,6 +20,9 @@ test "a damaged piece isn't read" {
     Written { ..good, calls: "P?PP" },
     Written { ..good, bob: "3.1" },
     Written { ..good, plain: "3.9" },
+    Written { ..good, bob: "3.9" },
+    Written { ..good, single: "3.9" },
+    Written { ..good, single: "3.1" },
   ] {
     expect damaged.piece() is none
   }
