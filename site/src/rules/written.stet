@@ -17,11 +17,47 @@ pub data Written is Json {
   calls: Text,
 }
 
+spec fn letter_for(call: Call?) -> u8 {
+  match call {
+    some(:bob) => 'B'
+    some(:single) => 'S'
+    none => 'P'
+  }
+}
+
+// The letters are those of the piece's spots, in order from the first.
+spec fn spells(letters: [u8], piece: Piece) -> Bool {
+  points = piece.method.points.size
+  every index, letter in letters {
+    points > 0
+      and letter == letter_for(piece.call_at(Spot { lead: index / points, point: index % points }))
+  }
+}
+
+// It has the piece's title and length, and a letter for each of its spots.
+spec fn Written.has_calling_of(self, piece: Piece) -> Bool {
+  @title == piece.title
+    and @leads == piece.leads
+    and @calls.size == piece.leads * piece.method.points.size
+    and spells(@calls, piece)
+}
+
 pub fn write(piece: Piece) -> Written {
+  claim result.has_calling_of(piece)
+
   bells = piece.method.bells
   var calls = ""
   for lead in 0..piece.leads {
-    for spot in piece.spots_in(lead) { calls.add(piece.call_at(spot)?.letter else "P") }
+    invariant calls.size == lead * piece.method.points.size and spells(calls, piece)
+
+    for point, spot in piece.spots_in(lead) {
+      invariant calls.size == lead * piece.method.points.size + point and spells(calls, piece)
+
+      prove calls.size / piece.method.points.size == lead
+        and calls.size % piece.method.points.size == point
+
+      calls.add(piece.call_at(spot)?.letter else "P")
+    }
   }
 
   Written {
@@ -37,11 +73,17 @@ pub fn write(piece: Piece) -> Written {
 
 // Returns none if any part of it is damaged.
 pub fn Written.piece(self) -> Piece? {
+  claim if result is some(piece) { @has_calling_of(piece) }
+
   method = try @method()
   var piece = Piece.plain(@title, method, try LeadCount.of(@leads))
   points = method.points.size
   if @calls.size != piece.leads * points { return none }
   for index, letter in @calls.bytes {
+    invariant piece.title == @title and piece.leads == @leads and piece.method == method
+    invariant spells(@calls.bytes[..index], piece)
+    invariant every spot, _ in piece.calls { spot.lead * points + spot.point < index }
+
     if letter == 'P' { continue }
     call = try Call.all.first_where(call => call.letter[0] == letter)
     spot = Spot { lead: index / points, point: index % points }
@@ -60,4 +102,23 @@ fn Written.method(self) -> Method? {
   if bob.size != plain.size or single.size != plain.size { return none }
   steps = List.filled_by(plain.size, i => Step { plain: plain[i], bob: bob[i], single: single[i] })
   Method.of(bells, steps)
+}
+
+// If a piece is read back with the same method, then it's the same piece.
+pub proof fn calls_read_back(written: Written, saved: Piece, opened: Piece) {
+  require written.has_calling_of(saved) and written.has_calling_of(opened)
+  require saved.method == opened.method
+  claim opened == saved
+
+  spec points = saved.method.points.size
+  prove every spot: Spot {
+    if 0 <= spot.lead < saved.leads and 0 <= spot.point < points {
+      opened.call_at(spot) == saved.call_at(spot)
+    }
+  } by {
+    spec index = spot.lead * points + spot.point
+    prove index / points == spot.lead and index % points == spot.point
+    prove written.calls[index] == letter_for(saved.call_at(spot))
+    prove written.calls[index] == letter_for(opened.call_at(spot))
+  }
 }
