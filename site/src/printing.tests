@@ -22,6 +22,20 @@ test "the sheet lists each call, when to say it and what it brings up" {
   expect tab.texts(css("dd")) == ["x16x16x16x16x16x12", "14 at change 12", "1234 at change 12"]
 }
 
+test "a sheet isn't approved if either condition fails alone" {
+  tab = open_tab("/")
+  tab.click("Clear calls")
+  tab.click("Call sheet")
+  enter(tab, "Leads", "4")
+  expect tab.texts(css("#standing, .verdict h2"))
+    == ["Not approved", "Not approved: it doesn't come home."]
+  enter(tab, "Leads", "10")
+  expect tab.texts(css("#standing, .verdict h2"))
+    == ["Not approved", "Not approved: 60 rows repeat."]
+  tab.click("Check")
+  expect not tab.is_visible("Ready to ring")
+}
+
 test "a piece with no calls says so" {
   tab = open_tab("/")
   tab.click("Clear calls")

@@ -1,5 +1,6 @@
 import ./library { called }
 import ./ringing { ring }
+import ./sketches { largest_piece }
 import ./written { Written }
 
 test "a call that covers two changes brings up the row after both" {
@@ -25,4 +26,9 @@ test "a call is said two rows before its own first change, and not the other cal
 test "a call isn't printed if the bells stop in its point, but before it alters anything" {
   ringing = late_single("x34.x34.x", 1, "S")
   expect ringing.changes() == 4 and calling_of(ringing, 4).is_empty()
+}
+
+test "the largest piece has a cue for every call" {
+  cues = calling_of(ring(largest_piece()), 12)
+  expect cues.map(cue => cue.cue_number) == List.filled_by(600 * 32, call => 2 * call)
 }

@@ -1,7 +1,7 @@
 import ./library { called }
 import ./notation { read_pairs, read_places }
 import ./piece { Piece, Spot }
-import ./sketches { Sketch }
+import ./sketches { Sketch, largest_piece }
 import ./written { Written, write }
 
 fn reshaped(take piece: Piece, edited: Reshaped?) -> Piece {
@@ -113,4 +113,10 @@ test "a new plain lead is rung as it was typed, and no call comes of it" (
     expect step.bob == if was.bob == was.plain { step.plain } else { was.bob }
     expect step.single == if was.single == was.plain { step.plain } else { was.single }
   }
+}
+
+test "the largest piece loses only the calls at a point that's taken out" {
+  piece = largest_piece()
+  expect reshaped(piece, without_step(piece.method, 63)).calls
+    == piece.calls.filter((spot, _) => spot.point < 31)
 }

@@ -72,9 +72,13 @@ pub fn largest_piece() -> Piece {
     if index % 2 == 0 {
       StepSketch { plain: 0x555, bob: none, single: none }
     } else {
-      StepSketch { plain: 0x2aa, bob: 0x552, single: 0 }
+      StepSketch { plain: 0x2aa, bob: 0x552, single: 0x2a9 }
     }
   })
 
-  Sketch { title: "Largest", bells: 12, steps, leads: 600, calls: [:bob, :single, :bob] }.piece()
+  // A regular calling would keep coming home, and so cut the last lead short.
+  var rng = random.new(1), calls = List<Call?>()
+  for _ in 0..600 * 32 { calls.push(rng.choice(Call.all)) }
+
+  Sketch { title: "Largest", bells: 12, steps, leads: 600, calls }.piece()
 }

@@ -1,0 +1,39 @@
+// No claim says what a view draws, so these read the page back against the proved rules.
+import test_tabs { BrowserTab, css, open_tab }
+import ./helpers { calls, verdict }
+import ./rules/calling { calling_of }
+import ./rules/link
+import ./rules/piece { Piece }
+import ./rules/ringing { ring }
+import ./rules/sketches { scrambled_piece }
+import ./rules/written { write }
+
+with test_tabs
+
+fn opened(piece: Piece) -> BrowserTab { open_tab("/#{link.fragment_for(piece)}") }
+
+test "the timeline shows every row and call, and marks just the rows that are rung twice" {
+  set_time_limit(120s)
+  piece = scrambled_piece(each(0..9))
+  ringing = ring(piece)
+  rows = ringing.rows.map(row => row.text())
+  tab = opened(piece)
+  expect tab.texts(css(".line:not(.carried) .bells")) == rows
+  expect calls(tab) == write(piece).calls
+
+  counted = rows[..rows.size - if rows[rows.size - 1] == rows[0] { 1 } else { 0 }]
+  twice = counted.filter(row => counted.count(other => other == row) > 1)
+  expect tab.texts(css(".repeated .bells")) == twice
+  expect verdict(tab) == if ringing.is_approved() { "Approved" } else { "Not approved" }
+}
+
+test "the printed sheet has every cue, for whichever bell is traced" {
+  set_time_limit(120s)
+  piece = scrambled_piece(each(0..9))
+  tab = opened(piece)
+  tab.click("Trace bell 3")
+  tab.set_printing(true)
+  cues = calling_of(ring(piece), 3)
+  expect tab.texts(css("tbody tr"))
+    == cues.map(it => "{it.lead} {it.call} {it.cue_number} {it.cue_row} {it.new_row} {it.place}")
+}
