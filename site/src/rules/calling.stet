@@ -61,10 +61,6 @@ fn spots_rung(ringing: Ringing) -> List<Spot> {
   piece = ringing.piece
   var spots = List<Spot>()
   for lead in 0..piece.leads {
-    invariant every spot: Spot {
-      spots.has(spot) == (spot.lead < lead and is_rung(ringing, spot))
-    }
-
     for point in 0..piece.method.points.size {
       invariant every other: Spot {
         spots.has(other) == (is_before(other, Spot { lead, point }) and is_rung(ringing, other))

@@ -117,8 +117,9 @@ pub proof fn calls_read_back(written: Written, saved: Piece, opened: Piece) {
     }
   } by {
     spec index = spot.lead * points + spot.point
-    prove index / points == spot.lead and index % points == spot.point
+
+    // The spot has a letter of its own, which says what both pieces call there.
     prove written.calls[index] == letter_for(saved.call_at(spot))
-    prove written.calls[index] == letter_for(opened.call_at(spot))
+      and written.calls[index] == letter_for(opened.call_at(spot))
   }
 }
