@@ -17,6 +17,9 @@ pub type Change { pub readonly pairs: List<Int> }
 // Swaps each pair that `is_wanted` picks. Of two that share a place, the lower one wins.
 pub fn Change.picking(bells: BellCount, is_wanted: pure fn(Int) -> Bool) -> Change {
   claim result.fits(bells)
+  claim every pair in 0..bells - 1 {
+    result.pairs.has(pair) == (is_wanted(pair) and not result.pairs.has(pair - 1))
+  }
 
   var pairs = List<Int>(), place = 0
   while place < bells - 1 {
