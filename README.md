@@ -31,25 +31,55 @@ Where the brief is silent, the page does this:
 - A piece needs at least two changes to come home.
 - A call that's moved onto another trades places with it. One from the tray replaces it.
 - An ending keeps the leads before the first repeat. If it finds no way home from there, it gives up as many as twelve more. The search is limited, and makes at most two calls in a lead, so it can miss an ending or the shortest one.
-- A call is said two rows before the first row that it alters.
+- A call is said two rows before the first row that it alters, or in the opening row if that's too soon. It brings up the row that ends its call point. If two are close together, playback shows the one that was said last.
+- When the pattern is edited, a call stays with the first of its steps that it still alters, and is dropped if there's none. A new lead is lined up with the old one at its end. If two call points run together, the later one's call stays.
 - On an odd number of bells, one more is heard at the end of every row. It isn't part of the rows.
 - All of a browser's tabs show the same piece. An edit in one clears Undo in the others.
 
 ## What's proved
 
-These hold for every pattern and every calling. The claims are in site/src/rules/.
+These hold for every pattern and every calling. The claims are in site/src/rules/. They're about what the rules work out, and not what the page draws from that, and they don't rule out a panic.
+
+**Rows**
 
 - The three rules above. A piece that does come home with no other repeat is always approved, too (row.stet, ringing.stet).
-- Each row comes from the one before by just the swaps of its change, and the rows go on into the last lead, where only rounds can cut them short. Working out which change the calls ask for is only tested (ringing.stet).
-- Every repeat that's found is real, and none is missed (truth.stet).
-- A piece has calls only where its method allows them, and moving one alters no spots but the two involved. Working out where a method allows them is only tested (piece.stet).
-- A suggested ending has the piece's own method, and leaves alone the calls in the leads that it keeps. It's also approved, because each one is rung and checked before it's offered. That the search finds endings, and short ones, is only tested (endings.stet).
+- Each row comes from the one before by just the swaps of its change. A call alters its own steps of its own lead, and every other step is plain (piece.stet, ringing.stet).
+- Every lead is rung. The last one stops at rounds if that comes up, and otherwise runs to its end (ringing.stet).
+- Two callings of a method have the same rows for as long as they have the same calls. Moving a call leaves every row before the two spots as it was (ringing.stet).
+- Every repeat that's found is real, none is missed, and each is listed once, in order. Grouping them into stretches is only tested (truth.stet).
+
+**Edits**
+
+- A method's call points are just the runs of steps that some call alters. A call is allowed at a point just when it alters a step there, and a piece has no other calls (method.stet, piece.stet).
+- Placing, clearing or cycling a call alters only its spot, and moving one only the two involved. A move is refused only if there's no call, or one would land where it isn't allowed. Changing the number of leads loses only the calls of those that are taken off. Which spot a drag or an arrow key picks is only tested (piece.stet).
+- Editing the pattern makes up no call, and takes none from its lead or its steps. One is lost only if it no longer alters any of its steps, or a later one takes its spot (piece.stet, reshaping.stet).
+- Editing, adding or removing one change leaves the others as they were. Replacing the whole lead, changing the number of bells and reading what's typed are only tested (reshaping.stet).
+
+**The call sheet**
+
+- It lists each call that's rung once, in order, and no other. Each has its lead, its name, the row to say it in, the row that it brings up and the traced bell's place there. The heading, and the shouts during playback, are only tested (calling.stet).
+
+**Endings**
+
+- A suggested ending has the piece's own method, and leaves alone the calls in the leads that it keeps. It keeps the leads before the first repeat, less twelve at most, and the shortest is listed first (endings.stet).
+- It's also approved, because each one is rung and checked before it's offered.
+- These would hold if nothing were ever suggested. That the search finds endings, that they're short, and that it gives up leads only when it must, are only tested.
+
+**Loops and saved pieces**
+
 - The row that follows another in a practice loop is within the loop, and skips none of it (loops.stet).
-- Opening a piece keeps every other one on the shelf, except an unedited one from the library. Saving the shelf is only tested (shelf.stet).
+- Opening a piece keeps every other one on the shelf, except an unedited one from the library, and deleting one keeps all the others. Telling whether a piece is unedited is only tested (shelf.stet).
+- If a piece's written form is read back with the same method, it has the same title, leads and calls too. That it's read back at all, that its method is the same, and the JSON and the link around it, are only tested (written.stet).
 
 ## What's only tested
 
-All the rest, including everything that the page draws, plays, saves and prints. The rules' tests compare with well-known lead ends, plain courses and extents, and compare the shortest ending with a brute-force search in two methods. The page tests drag by mouse and finger, interrupt drags, read back the rows, lines and call sheet, and check the order, pitch and timing of the blows. Nothing tests what the bells sound like.
+All the rest, including everything that the page draws, plays, saves and prints.
+
+- The rules' tests compare with well-known lead ends, plain courses and extents. They compare the shortest ending with a brute-force search, in two methods and in short made-up patterns.
+- Thousands of drawn patterns and callings go through a link and a saved shelf, and are edited and shouted. The largest possible piece is linked, edited and listed, and a link from the first version is opened.
+- The page tests drag by mouse and finger, interrupt drags, read back the rows, lines and call sheet, and check the order, pitch and timing of the blows. Nine made-up pieces, one for each number of bells, are also opened, saved, passed on and printed.
+
+Nothing tests what the bells sound like. Two tabs are tested taking turns, but a browser has no lock on its storage, so if they save within a few milliseconds of each other, one edit can be lost.
 
 ## The code
 
