@@ -128,3 +128,7 @@ test "a true piece that has no way on gives up as few leads as it has to" {
       and best.2 == shortest_by_brute_force("Grandsire Doubles", calls[..kept], 6)
   }
 }
+
+test "five leads are given up, and not six, if there's a way home from there" {
+  expect suggested(called("Grandsire Doubles", "PPSPBPBP"))[0] == (3, "PPSBPPSB", 80)
+}
