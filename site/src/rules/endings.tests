@@ -1,7 +1,7 @@
 import ./change { BellCount, Change }
 import ./library { called, first_piece, plain_courses }
 import ./method { Call, Method, Step }
-import ./sketches { Sketch }
+import ./sketches { Sketch, unfinished_piece }
 import ./written { write }
 
 fn suggested(piece: Piece) -> List<(Int, Text, Int)> {
@@ -131,4 +131,23 @@ test "a true piece that has no way on gives up as few leads as it has to" {
 
 test "five leads are given up, and not six, if there's a way home from there" {
   expect suggested(called("Grandsire Doubles", "PPSPBPBP"))[0] == (3, "PPSBPPSB", 80)
+}
+
+// The most leads of a true piece that an ending could keep, going by what's offered when the piece
+// is cut down to each length in turn.
+fn most_that_can_be_kept(piece: Piece) -> Int? {
+  for kept in reverse max(1, piece.leads - 12)..=piece.leads {
+    var cut = copy piece
+    cut.set_leads(kept)
+    if suggest_endings(cut).any(ending => ending.kept == kept) { return kept }
+  }
+
+  none
+}
+
+test "an ending keeps as many leads as any could" {
+  set_time_limit(120s)
+  (method, leads) = each(("Grandsire Doubles", 10), ("Kent Treble Bob Minor", 20))
+  piece = unfinished_piece(called(method, "P").method, leads, each(0..20))
+  expect suggest_endings(piece).first()?.kept == most_that_can_be_kept(piece)
 }

@@ -3,6 +3,7 @@ import random
 import ./change { BellCount, Change }
 import ./method { Call, Method, Step }
 import ./piece { LeadCount, Piece, Spot }
+import ./row { Row }
 
 // Each bit of a number is a pair that swaps. A call that has no number leaves the step alone.
 pub data StepSketch { plain: u16, bob: u16?, single: u16? }
@@ -60,6 +61,35 @@ pub fn scrambled_piece(seed: Int) -> Piece {
   }
 
   Sketch { title: "\"№{seed}\" ?>~ \\ 🔔", bells: 4 + seed % 9, steps, leads: 4, calls }.piece()
+}
+
+// A calling that's picked at random, but has no row twice and doesn't come home. Whenever a row
+// would repeat, it goes back some leads and tries again, so the method needs rows to spare.
+pub fn unfinished_piece(method: Method, leads: LeadCount, seed: Int) -> Piece {
+  var rng = random.new(seed), piece = Piece.plain("", method, leads)
+  var rows: List<Row> = [Row.rounds(method.bells)]
+  var rung = Set.of(rows)
+  while rows.size <= piece.full_length() {
+    index = rows.size - 1
+    var lead = index / method.steps.size
+    if index % method.steps.size == 0 {
+      for spot in piece.spots_in(lead) {
+        piece.clear(spot)
+        if rng.chance(0.5) { piece.place(spot, Call.all[rng.below(2)]) }
+      }
+    }
+
+    row = rows[index].after(piece.change_at(index))
+    if rung.add(row) {
+      rows.push(row)
+    } else {
+      while lead > 0 and rng.chance(0.4) { lead -= 1 }
+      for dropped in rows[lead * method.steps.size + 1..] { _ = rung.swap_remove(dropped) }
+      rows.truncate(lead * method.steps.size + 1)
+    }
+  }
+
+  piece
 }
 
 pub fn every_spot(piece: Piece) -> List<Spot> {
