@@ -6,8 +6,8 @@ import ./truth { is_repeated }
 
 const most_suggested = 4
 
-// If there's no way home from the last true lead, these many are given up, in turn.
-const leads_to_give_up = [0, 1, 2, 3, 4, 6, 8, 12]
+// If there's no way home from the last true lead, leads are given up one at a time.
+const most_given_up = 12
 
 // `piece` is the whole of the finished piece, whose first `kept` leads are the original's.
 pub type Ending { pub readonly piece: Piece, pub readonly kept: Int, pub readonly changes: Int }
@@ -67,11 +67,10 @@ fn propose(ringing: Ringing) -> List<(Int, Route)> {
   if first_repeat?.first == 0 { return [(true_leads + 1, [])] }
 
   var search = Search(ringing.piece.method)
-  for given_up in leads_to_give_up {
-    kept = max(0, true_leads - given_up)
+  for kept in reverse max(0, true_leads - most_given_up)..=true_leads {
     last_row = min(kept * ringing.piece.method.steps.size, ringing.changes())
     routes = search.routes_after(ringing.rows[..last_row + 1])
-    if not routes.is_empty() or kept == 0 { return routes.map(route => (kept, route)) }
+    if not routes.is_empty() { return routes.map(route => (kept, route)) }
   }
 
   []
