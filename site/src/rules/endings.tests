@@ -2,7 +2,7 @@ import ./change { BellCount, Change }
 import ./library { called, first_piece, plain_courses }
 import ./method { Call, Method, Step }
 import ./sketches { Sketch, unfinished_piece }
-import ./written { write }
+import ./written { Written, write }
 
 fn suggested(piece: Piece) -> List<(Int, Text, Int)> {
   suggest_endings(piece).map(ending => (ending.kept, write(ending.piece).calls, ending.changes))
@@ -150,4 +150,17 @@ test "an ending keeps as many leads as any could" {
   (method, leads) = each(("Grandsire Doubles", 10), ("Kent Treble Bob Minor", 20))
   piece = unfinished_piece(called(method, "P").method, leads, each(0..20))
   expect suggest_endings(piece).first()?.kept == most_that_can_be_kept(piece)
+}
+
+test "a piece that has no room for more leads gives some up to come home" {
+  set_time_limit(120s)
+  piece = unfinished_piece(called("Plain Bob Major", "P").method, 600, 0)
+  expect not suggest_endings(piece).is_empty()
+}
+
+test "a lead that begins with no swap gets the ending whose calls make one" {
+  (plain, leads) = ("1234.14", each(1, 3))
+  calls = "P".repeat(leads)
+  written = Written { title: "", bells: 4, plain, bob: "x14", single: plain, leads, calls }
+  expect suggested(written.piece() else panic("it's well written")).has((0, "BBBB", 8))
 }
