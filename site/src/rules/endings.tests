@@ -88,8 +88,12 @@ test "a pattern that a person makes up is searched without mishap" (
 fn with_another_lead(piece: Piece) -> List<Piece> {
   var longer = copy piece
   longer.set_leads(piece.leads + 1)
-  var ways: List<Piece> = [longer]
-  for spot in longer.spots_in(piece.leads) {
+  with_last_lead_called(longer)
+}
+
+fn with_last_lead_called(piece: Piece) -> List<Piece> {
+  var ways: List<Piece> = [piece]
+  for spot in piece.spots_in(piece.leads - 1) {
     for way in ways.filter(way => way.calls.size < piece.calls.size + 2) {
       for call in Call.all.filter(call => way.allows(spot, call)) {
         var more = copy way
@@ -147,8 +151,14 @@ fn most_that_can_be_kept(piece: Piece) -> Int? {
 
 test "an ending keeps as many leads as any could" {
   set_time_limit(120s)
-  (method, leads) = each(("Grandsire Doubles", 10), ("Kent Treble Bob Minor", 20))
-  piece = unfinished_piece(called(method, "P").method, leads, each(0..20))
+  (method, leads, seeds) = each(
+    ("Grandsire Doubles", 10, 20),
+    ("Kent Treble Bob Minor", 20, 20),
+    ("Plain Bob Major", 596, 3),
+    ("Plain Bob Major", 600, 3),
+  )
+
+  piece = unfinished_piece(called(method, "P").method, leads, each(0..seeds))
   expect suggest_endings(piece).first()?.kept == most_that_can_be_kept(piece)
 }
 
@@ -163,4 +173,13 @@ test "a lead that begins with no swap gets the ending whose calls make one" {
   calls = "P".repeat(leads)
   written = Written { title: "", bells: 4, plain, bob: "x14", single: plain, leads, calls }
   expect suggested(written.piece() else panic("it's well written")).has((0, "BBBB", 8))
+}
+
+test "a short piece is always offered an ending if its pattern has a short one" (sketch: Sketch) {
+  set_time_limit(120s)
+  piece = Sketch { ..sketch, steps: sketch.steps.first_items(3) }.small_piece()
+  one_lead = with_last_lead_called(Piece.plain("", piece.method, 1))
+  ways = one_lead + one_lead.flat_map(with_another_lead)
+  if ring(piece).is_approved() or not ways.any(way => ring(way).is_approved()) { return }
+  expect not suggest_endings(piece).is_empty()
 }
