@@ -42,19 +42,17 @@ pub fn suggest_endings(piece: Piece) -> List<Ending> {
 
   ringing = ring(piece)
   if ringing.is_approved() { return [] }
-  var endings = List<Ending>()
-  for (kept, route) in propose(ringing) {
-    if finish(piece, kept, route) is some(ending) { endings.push(ending) }
-  }
-
+  var endings = keeping_the_most(ringing)
   endings.sort_by(ending => (ending.changes, ending.piece.calls.size))
   endings.truncate(most_suggested)
   endings
 }
 
-// Each proposal is a number of leads to keep, and a route to follow them.
-fn propose(ringing: Ringing) -> List<(Int, Route)> {
-  claim every proposal in result { keeps_enough(ringing, proposal.0) }
+// A route only counts once it has been checked, since it may be too long to fit, for one thing.
+fn keeping_the_most(ringing: Ringing) -> List<Ending> {
+  claim every ending in result {
+    carries_on(ending.piece, ringing.piece, ending.kept) and keeps_enough(ringing, ending.kept)
+  }
 
   first_repeat = ringing.repeats.first()
   true_leads = if first_repeat is some(repeat) {
@@ -64,13 +62,16 @@ fn propose(ringing: Ringing) -> List<(Int, Route)> {
   }
 
   // If the first repeat is of the opening row, the piece was finished there and only needs to stop.
-  if first_repeat?.first == 0 { return [(true_leads + 1, [])] }
+  if first_repeat?.first == 0 and finish(ringing.piece, true_leads + 1, []) is some(ending) {
+    return [ending]
+  }
 
   var search = Search(ringing.piece.method)
   for kept in reverse max(0, true_leads - most_given_up)..=true_leads {
     last_row = min(kept * ringing.piece.method.steps.size, ringing.changes())
     routes = search.routes_after(ringing.rows[..last_row + 1])
-    if not routes.is_empty() { return routes.map(route => (kept, route)) }
+    endings = routes.filter_map(route => finish(ringing.piece, kept, route))
+    if not endings.is_empty() { return endings }
   }
 
   []
