@@ -183,3 +183,18 @@ test "a short piece is always offered an ending if its pattern has a short one" 
   if ring(piece).is_approved() or not ways.any(way => ring(way).is_approved()) { return }
   expect not suggest_endings(piece).is_empty()
 }
+
+test "an ending can call at the last of six points in a lead" {
+  written = Written {
+    title: "Original Minor",
+    bells: 6,
+    plain: "x16".repeat(6),
+    bob: "x14".repeat(6),
+    single: "x1234".repeat(6),
+    leads: 2,
+    calls: "PPPPPB".repeat(2),
+  }
+
+  piece = written.piece() else panic("it's well written")
+  expect suggested(piece)[0] == (2, "PPPPPB".repeat(3), 36)
+}
