@@ -18,6 +18,25 @@ const most_kinds = 40
 pub data LeadKind { calls: List<Call?>, shuffles: List<Order> }
 
 pub fn kinds_of_lead(method: Method) -> List<LeadKind> {
+  ways_to_call(method).map(calls => LeadKind { calls, shuffles: shuffles_of(method, calls) })
+}
+
+// The lead has this call at this point, and no other.
+spec fn has_only(calls: [Call?], point: Int, call: Call) -> Bool {
+  calls.get(point) == some(some(call))
+    and every other, made in calls { other == point or made is none }
+}
+
+fn ways_to_call(method: Method) -> List<List<Call?>> {
+  // However many points there are, each call is tried by itself wherever it's allowed.
+  claim every point in 0..method.points.size {
+    every call: Call {
+      if method.allows(point, call) {
+        any calls in result { has_only(calls, point, call) }
+      }
+    }
+  }
+
   var choices: List<List<Call?>> = [List.filled(method.points.size, none)]
   for point in 0..method.points.size {
     for calls in choices.filter(calls => calls.count(it => it is not none) < most_calls_a_lead) {
@@ -29,7 +48,7 @@ pub fn kinds_of_lead(method: Method) -> List<LeadKind> {
     }
   }
 
-  choices.map(calls => LeadKind { calls, shuffles: shuffles_of(method, calls) })
+  choices
 }
 
 fn shuffles_of(method: Method, calls: [Call?]) -> List<Order> {
