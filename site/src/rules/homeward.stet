@@ -10,9 +10,8 @@ pub type Order = List<Int>
 // The map covers all of the usual methods on up to eight bells, and the last few leads on more.
 const most_mapped = 20_000
 
-// With many call points in a lead, the ways to call it would be too many to try.
-const most_calls_a_lead = 2
-const most_kinds = 40
+// With many call points in a lead, the ways to make two calls in it would be too many to try.
+const most_with_two_calls = 40
 
 // One way to call a lead. `shuffles` has each of its rows, as they come when it starts from rounds.
 pub data LeadKind { calls: List<Call?>, shuffles: List<Order> }
@@ -37,18 +36,26 @@ fn ways_to_call(method: Method) -> List<List<Call?>> {
     }
   }
 
-  var choices: List<List<Call?>> = [List.filled(method.points.size, none)]
+  plain: List<Call?> = List.filled(method.points.size, none)
+  var ways: List<List<Call?>> = [plain], doubled = List<List<Call?>>()
   for point in 0..method.points.size {
-    for calls in choices.filter(calls => calls.count(it => it is not none) < most_calls_a_lead) {
-      for call in Call.all.filter(call => method.allows(point, call)) {
-        var more = copy calls
-        more[point] = call
-        if choices.size < most_kinds { choices.push(more) }
+    invariant every earlier in 0..point {
+      every call: Call {
+        if method.allows(earlier, call) { any calls in ways { has_only(calls, earlier, call) } }
       }
     }
+
+    allowed = Call.all.filter(call => method.allows(point, call))
+    for calls in ways[1..] { doubled.append(allowed.map(call => with_call(calls, point, call))) }
+    ways.append(allowed.map(call => with_call(plain, point, call)))
   }
 
-  choices
+  ways + doubled.first_items(most_with_two_calls)
+}
+
+fn with_call(take calls: List<Call?>, point: Int, call: Call) -> List<Call?> {
+  calls[point] = call
+  calls
 }
 
 fn shuffles_of(method: Method, calls: [Call?]) -> List<Order> {
