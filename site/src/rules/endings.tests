@@ -198,3 +198,10 @@ test "an ending can call at the last of six points in a lead" {
   piece = written.piece() else panic("it's well written")
   expect suggested(piece)[0] == (2, "PPPPPB".repeat(3), 36)
 }
+
+test "an ending isn't offered again with a call that comes after the bells are home" {
+  // The bob alters the second change and the single the third, so they share a point.
+  (plain, bob, single) = ("x.x.14", "x.1234.14", "x.x.34")
+  written = Written { title: "", bells: 4, plain, bob, single, leads: 1, calls: "B" }
+  expect suggested(written.piece() else panic("it's well written")) == [(0, "P", 2)]
+}
