@@ -1,3 +1,4 @@
+import ./calling { calling_of }
 import ./change { BellCount, Change }
 import ./library { called, first_piece, plain_courses }
 import ./method { Call, Method, Step }
@@ -204,4 +205,13 @@ test "an ending isn't offered again with a call that comes after the bells are h
   (plain, bob, single) = ("x.x.14", "x.1234.14", "x.x.34")
   written = Written { title: "", bells: 4, plain, bob, single, leads: 1, calls: "B" }
   expect suggested(written.piece() else panic("it's well written")) == [(0, "P", 2)]
+}
+
+test "every call that an ending asks for is on its call sheet" (sketch: Sketch) {
+  set_time_limit(120s)
+  piece = Sketch { ..sketch, steps: sketch.steps.first_items(5) }.small_piece()
+  for ending in suggest_endings(piece) {
+    printed = calling_of(ring(ending.piece), 1).count(cue => cue.lead > ending.kept)
+    expect printed == ending.piece.calls.count((spot, _) => spot.lead >= ending.kept)
+  }
 }
