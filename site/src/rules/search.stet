@@ -78,10 +78,14 @@ fn Search.ring_lead(edit self, start: Order, kind: Int) -> (List<Int>, Int?) {
   (added, none)
 }
 
-// A call that comes after the bells are home would only make the same ending over again.
+// A call that alters nothing until the bells are home would only make the same ending over again.
 fn Search.has_no_call_after(self, kind: Int, step: Int) -> Bool {
   for point, call in @kinds[kind].calls {
-    if call is not none and @method.points[point].first > step { return false }
+    made = call else continue
+    first = @method.points[point].first
+    if first > step or not @method.steps[first..step + 1].any(it => it.is_altered_by(made)) {
+      return false
+    }
   }
 
   true
