@@ -1,0 +1,36 @@
+import test_tabs { BrowserTab, css, open_tab, wait }
+import ./rules/link
+import ./rules/written { Written }
+
+with test_tabs
+
+// Plain hunt, with a bob allowed at each of the lead's last `points` backstrokes.
+fn opened(bells: Int, changes: Int, points: Int) -> BrowserTab {
+  plain = "x1".repeat(changes / 2)
+  bob = "x1".repeat(changes / 2 - points) + "x12".repeat(points)
+  calls = "P".repeat(12 * points)
+  written = Written { title: "", bells, plain, bob, single: plain, leads: 12, calls }
+  open_tab("/#{link.fragment_for(written.piece() else panic("it's well written"))}")
+}
+
+// The whole of the playhead's row is between the timeline's top and bottom, and no call covers it.
+fn shows_playhead(tab: BrowserTab) -> Bool {
+  (row, frame) = (tab.bounding_box(css(".current rect")), tab.bounding_box(css("#timeline")))
+  frame.y <= row.y
+    and row.y + row.height <= frame.y + frame.height
+    and not tab.bounding_boxes(css(".lead footer")).any(calls => calls.overlaps(row))
+}
+
+test "the playhead isn't hidden behind the calls of a lead that has six points" {
+  tab = opened(6, 24, 6)
+  tab.resize(1280, 720)
+  for _ in 0..10 { tab.press_in("Playhead", "right") }
+  wait(1s)
+  expect shows_playhead(tab)
+}
+
+test "the rows can be seen in a lead that has as many points as it can" {
+  tab = opened(6, 64, 32)
+  wait(1s)
+  expect shows_playhead(tab)
+}
