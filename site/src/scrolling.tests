@@ -1,8 +1,11 @@
-import test_tabs { BrowserTab, css, open_tab, wait }
+import test_tabs { BrowserTab, becomes_true, css, open_tab, wait }
 import ./rules/link
 import ./rules/written { Written }
 
 with test_tabs
+
+const laptop = (1280, 560)
+const phone = (375, 667)
 
 // Plain hunt, with a bob allowed at each of the lead's last `points` backstrokes.
 fn opened(bells: Int, changes: Int, points: Int) -> BrowserTab {
@@ -33,4 +36,23 @@ test "the rows can be seen in a lead that has as many points as it can" {
   tab = opened(6, 64, 32)
   wait(1s)
   expect shows_playhead(tab)
+}
+
+test "the playhead shows in every row of a lead, whatever the calls and the window" {
+  set_time_limit(120s)
+  (bells, points, (width, height)) = each(
+    (6, 1, laptop),
+    (4, 2, phone),
+    (4, 4, laptop),
+    (12, 4, phone),
+    (6, 5, phone),
+    (12, 8, laptop),
+  )
+
+  tab = opened(bells, 16, points)
+  tab.resize(width, height)
+  for _ in 0..17 {
+    tab.press_in("Playhead", "right")
+    expect becomes_true(1s, () => shows_playhead(tab))
+  }
 }
