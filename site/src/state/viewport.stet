@@ -7,7 +7,10 @@ pub const row_height = 20
 pub const place_width = 15
 pub const margin = 28
 const heading_height = 30
-const calls_height = 50
+const scrollbar_height = 20
+
+// The calls stay in view while a long lead scrolls behind them, unless they'd cover too much of it.
+const most_pinned_points = 4
 
 // A peal has hundreds of leads, so only a window's worth are drawn, and this many on either side.
 const spare_leads = 4
@@ -17,6 +20,8 @@ var top = 0
 var window_width = Window.size().0
 
 pub live lead_width = 2 * margin + editor.shown.piece.method.bells * place_width
+
+pub live are_calls_pinned = editor.shown.piece.method.points.size <= most_pinned_points
 
 live most_drawn = @window_width / @lead_width + 2 * spare_leads
 
@@ -41,6 +46,12 @@ fn size() -> (Int, Int) {
   (pixels(box.width), pixels(box.height))
 }
 
+// How much of the bottom of the frame has something in front of the rows.
+fn covered_height() -> Int {
+  calls = if @are_calls_pinned { page.rect("#timeline footer") } else { none }
+  scrollbar_height + pixels(calls?.height else 0.0)
+}
+
 fn corner_of(row: Int) -> (Int, Int) {
   lead = editor.shown.lead_of(row)
   (lead * @lead_width, heading_height + (row - editor.shown.span_of(lead).first) * row_height)
@@ -55,7 +66,7 @@ pub fn shows_row(row: Int) -> Bool {
 // Scrolls only the way that it has to, so that the whole row shows clear of the calls.
 pub fn reveal_row(row: Int) {
   ((x, y), (width, height)) = (corner_of(row), size())
-  (spare_width, spare_height) = (width - @lead_width, height - calls_height - row_height)
+  (spare_width, spare_height) = (width - @lead_width, height - covered_height() - row_height)
   new_left = if @left <= x <= @left + spare_width { @left } else { max(0, x - spare_width / 5) }
   new_top = if @top <= y <= @top + spare_height { @top } else { max(0, y - spare_height / 3) }
   if (new_left, new_top) != (@left, @top) { Window.scroll("timeline", new_left, new_top) }

@@ -1,7 +1,7 @@
 .spot {
   display: grid;
   place-items: center;
-  flex: 1 0 3.2rem;
+  flex: 1 0 3rem;
   max-width: 5rem;
   height: 2rem;
   padding: 0;

@@ -23,10 +23,7 @@ header {
 header button { display: grid; place-items: center; width: 1.6rem; height: 1.6rem; margin-right: -1rem; font-size: 0.7rem; opacity: 0.6 }
 header button:hover { opacity: 1 }
 
-/* The calls stay in view while a long lead scrolls behind them. */
 footer {
-  position: sticky;
-  bottom: 0;
   display: flex;
   flex-wrap: wrap;
   justify-content: center;
@@ -36,6 +33,7 @@ footer {
   border-top: 1px solid var(--border);
   background: var(--muted);
 }
+footer.pinned { position: sticky; bottom: 0 }
 
 @media (max-width: 62rem) {
   #timeline { max-height: 55dvh }

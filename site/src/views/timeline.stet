@@ -30,7 +30,7 @@ view Lead(lead: Int) {
       </button>
     </header>
     <LeadRows lead={lead}/>
-    <footer>
+    <footer class.pinned={viewport.are_calls_pinned}>
       for spot in editor.shown.piece.spots_in(lead) key spot.point { <SpotButton spot={spot}/> }
     </footer>
   </div>
