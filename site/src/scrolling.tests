@@ -56,3 +56,10 @@ test "the playhead shows in every row of a lead, whatever the calls and the wind
     expect becomes_true(1s, () => shows_playhead(tab))
   }
 }
+
+test "a piece that's opened from a link starts at the top of its first lead" {
+  tab = opened(6, 24, 1)
+  wait(1s)
+  expect shows_playhead(tab)
+  expect tab.bounding_box(css("#lead-1")).x >= tab.bounding_box(css("#timeline")).x
+}
