@@ -1,5 +1,7 @@
 import test_tabs { BrowserTab, becomes_true, css, open_tab, wait }
+import ./helpers { open_piece }
 import ./rules/link
+import ./rules/piece { Piece }
 import ./rules/written { Written }
 
 with test_tabs
@@ -8,12 +10,16 @@ const laptop = (1280, 560)
 const phone = (375, 667)
 
 // Plain hunt, with a bob allowed at each of the lead's last `points` backstrokes.
-fn opened(bells: Int, changes: Int, points: Int) -> BrowserTab {
+fn hunt(bells: Int, changes: Int, points: Int) -> Piece {
   plain = "x1".repeat(changes / 2)
   bob = "x1".repeat(changes / 2 - points) + "x12".repeat(points)
   calls = "P".repeat(12 * points)
   written = Written { title: "", bells, plain, bob, single: plain, leads: 12, calls }
-  open_tab("/#{link.fragment_for(written.piece() else panic("it's well written"))}")
+  written.piece() else panic("it's well written")
+}
+
+fn opened(bells: Int, changes: Int, points: Int) -> BrowserTab {
+  open_tab("/#{link.fragment_for(hunt(bells, changes, points))}")
 }
 
 // The whole of the playhead's row is between the timeline's top and bottom, and no call covers it.
@@ -61,5 +67,28 @@ test "a piece that's opened from a link starts at the top of its first lead" {
   tab = opened(6, 24, 1)
   wait(1s)
   expect shows_playhead(tab)
+  expect tab.bounding_box(css("#lead-1")).x >= tab.bounding_box(css("#timeline")).x
+}
+
+type Arrival = link_in_a_new_tab | link_in_this_tab | menu | reload | deletion
+
+test "however a piece is arrived at, its opening row is in view" {
+  set_time_limit(120s)
+  arrival = each(Arrival.all)
+  tab = opened(6, 64, 1)
+  if arrival != :link_in_a_new_tab { tab.press_in("Playhead", "end") }
+  match arrival {
+    :link_in_a_new_tab => {}
+    :link_in_this_tab => tab.visit("/#{link.fragment_for(hunt(12, 32, 4))}")
+    :menu => open_piece(tab, "Examples", "Every row of Cambridge Minor")
+    :reload => tab.reload()
+    :deletion => {
+      tab.click("Pieces")
+      tab.click("Delete this piece")
+    }
+  }
+
+  wait(1s)
+  expect tab.texts(css(".current .count")) == ["0"] and shows_playhead(tab)
   expect tab.bounding_box(css("#lead-1")).x >= tab.bounding_box(css("#timeline")).x
 }
