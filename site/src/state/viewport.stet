@@ -41,8 +41,9 @@ pub fn note_scroll(event: ScrollEvent) { (@left, @top) = (pixels(event.left), pi
 
 fn pixels(distance: F64) -> Int { distance.to_int_clamped(0, 1_000_000) }
 
-fn size() -> (Int, Int) {
-  box = page.rect("#timeline") else return (0, 0)
+// There's none until the page has been drawn, and a link's piece is opened before that.
+fn size() -> (Int, Int)? {
+  box = try page.rect("#timeline")
   (pixels(box.width), pixels(box.height))
 }
 
@@ -59,13 +60,15 @@ fn corner_of(row: Int) -> (Int, Int) {
 
 // Whether any of the row is within the timeline's frame.
 pub fn shows_row(row: Int) -> Bool {
-  ((x, y), (width, height)) = (corner_of(row), size())
+  (width, height) = size() else return false
+  (x, y) = corner_of(row)
   @left - @lead_width < x < @left + width and @top - row_height < y < @top + height
 }
 
 // Scrolls only the way that it has to, so that the whole row shows clear of the calls.
 pub fn reveal_row(row: Int) {
-  ((x, y), (width, height)) = (corner_of(row), size())
+  (width, height) = size() else return
+  (x, y) = corner_of(row)
   (spare_width, spare_height) = (width - @lead_width, height - covered_height() - row_height)
   new_left = if @left <= x <= @left + spare_width { @left } else { max(0, x - spare_width / 5) }
   new_top = if @top <= y <= @top + spare_height { @top } else { max(0, y - spare_height / 3) }
