@@ -14,6 +14,13 @@ test "the piece is still there after a reload" {
   expect tab.value("Title") == "For Sunday" and calls(tab) == "BBBSSP"
 }
 
+test "a title that's typed just before a reload is kept" {
+  tab = open_tab("/")
+  tab.type("Title", "For Sunday")
+  tab.reload()
+  expect tab.value("Title") == "For Sunday"
+}
+
 test "a made-up piece that was saved is opened, and saved again with only the edit" {
   var shelf = Shelf { open: scrambled_piece(each(0..9)) }
   tab = open_blank_tab()
