@@ -21,6 +21,26 @@ test "a title that's typed just before a reload is kept" {
   expect tab.value("Title") == "For Sunday"
 }
 
+type Departure = enter | next_field | reload | close | hide | print
+
+test "however a person leaves the title, what they typed is saved" {
+  tab = open_tab("/")
+  tab.type("Title", " For Sunday ")
+  match each(Departure.all) {
+    :enter => tab.press("enter")
+    :next_field => tab.focus("Leads")
+    :reload => tab.reload()
+    :close => tab.close()
+    :hide => tab.hide()
+    :print => {
+      tab.set_printing(true)
+      expect tab.texts(css(".call-sheet h3")) == ["For Sunday"]
+    }
+  }
+
+  expect open_tab("/").value("Title") == "For Sunday"
+}
+
 test "a made-up piece that was saved is opened, and saved again with only the edit" {
   var shelf = Shelf { open: scrambled_piece(each(0..9)) }
   tab = open_blank_tab()
@@ -72,6 +92,16 @@ test "two tabs show the same piece, and Undo in one can't erase the other's work
   second.click("Row 72: no call")
   wait(1s)
   expect calls(first) == "BBBSSB" and first.is_disabled("Undo")
+}
+
+test "a title that's half typed isn't given to a piece that another tab opens" {
+  (first, second) = (open_tab("/"), open_tab("/"))
+  first.type("Title", "Mine")
+  open_piece(second, "New, in a method", "Stedman Doubles")
+  wait(1s)
+  first.close()
+  wait(1s)
+  expect second.value("Title") == "Stedman Doubles"
 }
 
 test "two tabs that take turns with no pause lose no edit" {
