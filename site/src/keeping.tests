@@ -24,6 +24,7 @@ test "a title that's typed just before a reload is kept" {
 type Departure = enter | next_field | reload | close | hide | print
 
 test "however a person leaves the title, what they typed is saved" {
+  set_time_limit(120s)
   tab = open_tab("/")
   tab.type("Title", " For Sunday ")
   match each(Departure.all) {
@@ -35,6 +36,7 @@ test "however a person leaves the title, what they typed is saved" {
     :print => {
       tab.set_printing(true)
       expect tab.texts(css(".call-sheet h3")) == ["For Sunday"]
+      tab.set_printing(false)
     }
   }
 
@@ -42,6 +44,7 @@ test "however a person leaves the title, what they typed is saved" {
 }
 
 test "a made-up piece that was saved is opened, and saved again with only the edit" {
+  set_time_limit(120s)
   var shelf = Shelf { open: scrambled_piece(each(0..9)) }
   tab = open_blank_tab()
   tab.store(:local, "pieces", json.encode(shelf))

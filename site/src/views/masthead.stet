@@ -9,14 +9,7 @@ import ./piece_menu { PieceMenu }
 pub view Masthead() {
   <header class="masthead">
     <h1><Icon name={icons.bell_ring}/><span class="wide-only">"Call Editor"</span></h1>
-    <input
-      class="title"
-      aria-label="Title"
-      placeholder="Untitled"
-      maxlength="80"
-      value={editor.piece.title}
-      on.change={editor.change(it => it.title = value.trim())}
-    />
+    <Title/>
     <div class="end">
       <PieceMenu/>
       <IconButton label="Copy a link" icon={icons.link} on.click={pieces.copy_link()}/>
@@ -40,4 +33,39 @@ pub view Masthead() {
       />
     </div>
   </header>
+}
+
+view Title() {
+  live title = editor.piece.title
+  var typed: Text? = none
+
+  fn finish() {
+    text = replace(edit @typed, none) else return
+    editor.change(it => it.title = text.trim())
+  }
+
+  task give_way_to_other_edits {
+    restart on @title
+
+    @typed = none
+  }
+
+  // The field still has the focus when the page is closed, reloaded or printed by the keys.
+  task finish_with_the_page {
+    loop {
+      await Window.wait_for(["pagehide", "visibilitychange", "beforeprint"])
+      finish()
+    }
+  }
+
+  <input
+    class="title"
+    aria-label="Title"
+    placeholder="Untitled"
+    maxlength="80"
+    value={@typed else "{@title}"}
+    on.input={@typed = value}
+    on.change={finish()}
+    on.blur={finish()}
+  />
 }
