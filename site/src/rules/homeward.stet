@@ -41,12 +41,17 @@ fn ways_to_call(method: Method) -> List<List<Call?>> {
   for point in 0..method.points.size {
     invariant every earlier in 0..point {
       every call: Call {
-        if method.allows(earlier, call) { any calls in ways { has_only(calls, earlier, call) } }
+        if method.allows(earlier, call) {
+          any calls in ways { has_only(calls, earlier, call) }
+        }
       }
     }
 
     allowed = Call.all.filter(call => method.allows(point, call))
-    for calls in ways[1..] { doubled.append(allowed.map(call => with_call(calls, point, call))) }
+    for calls in ways[1..] {
+      doubled.append(allowed.map(call => with_call(calls, point, call)))
+    }
+
     ways.append(allowed.map(call => with_call(plain, point, call)))
   }
 
