@@ -68,6 +68,16 @@ pub fn with_change(method: Method, index: Int, call: Call?, change: Change) -> R
       and edited.method.steps[index].rung_with(call) == change
   }
 
+  // Editing one call leaves the plain change and the other call alone. Editing the plain change
+  // leaves alone each call that altered it, and makes no new one.
+  claim if result is some(edited) {
+    (was, now) = (method.steps[index], edited.method.steps[index])
+    (call is none or now.plain == was.plain) and every other: Call {
+      call == some(other)
+        or now.rung_with(other) == if alters(other, was) { was.rung_with(other) } else { now.plain }
+    }
+  }
+
   var steps = copy method.steps
   edit step = try steps.get(index)
   match call {
