@@ -7,6 +7,14 @@ A timeline for change ringing. Move one of the conductor's calls, and every row 
     stet prove          # proves the claims
     stet release        # writes the site to site/dist
 
+## Questions for the owner
+
+1. **Is 600 leads enough?** Little Bob has eight changes in a lead, so it stops at 4,800, short of a peal. 630 leads would do.
+2. **Should a loop keep the strokes alternating?** It rings exactly the rows chosen, and jumps from the last to the first. A lead's loop includes the rows at both of its ends, so two backstrokes come together at the join, and a loop of a whole piece rings rounds twice. It could leave out its first row after the first time through.
+3. **Should a damaged save be rescued?** If one saved piece can't be read, none is shown. The page warns of that until the next edit, which moves the old text to `pieces.unread` in the browser's storage, where the page can't get at it. It could open the pieces that are sound. No way is known for the page itself to write such a save.
+4. **Should a call outlast an edit that passes through it?** Turning Plain Bob's last change from 12 to 16 takes two presses, and after the first it's the same as the bob, so the bob and its calls are dropped. Undo brings them back, and typing the change avoids it. The page could remember them.
+5. **Do two tabs need to be safe at the same instant?** If they save within about 5 ms of each other, one edit can be lost. Saving each piece by itself would narrow that to edits of the same piece, but changes how they're stored.
+
 ## Using it
 
 The page opens on a piece that's one move from being right. Drag its last single one lead later.
@@ -30,10 +38,12 @@ Where the brief is silent, the page does this:
 - If rounds comes up during the last lead, the piece ends there, and any later call is faded and isn't printed. In an earlier lead, it's a repeat.
 - A piece needs at least two changes to come home.
 - A call that's moved onto another trades places with it. One from the tray replaces it.
-- An ending keeps the leads before the first repeat. If it finds no way home from there, it gives up as many as twelve more. The search is limited, and makes at most two calls in a lead, so it can miss an ending or the shortest one.
+- An ending keeps the leads before the first repeat. If it finds no way home from there, it gives up more, one at a time, to a limit of twelve. The search tries each call at every point, but only forty ways to make two calls in a lead, and never three. It also stops after a set amount of work, so it can miss an ending or the shortest one.
 - A call is said two rows before the first row that it alters, or in the opening row if that's too soon. It brings up the row that ends its call point. If two are close together, playback shows the one that was said last.
 - When the pattern is edited, a call stays with the first of its steps that it still alters, and is dropped if there's none. A new lead is lined up with the old one at its end. If two call points run together, the later one's call stays.
 - On an odd number of bells, one more is heard at the end of every row. It isn't part of the rows.
+- The calls stay in view as a long lead scrolls, unless it has more than four call points.
+- A title is saved however you leave it. The other fields take effect on Enter or when the focus leaves, so what's half typed in one is dropped by a reload.
 - All of a browser's tabs show the same piece. An edit in one clears Undo in the others.
 
 ## What's proved
@@ -53,7 +63,7 @@ These hold for every pattern and every calling. The claims are in site/src/rules
 - A method's call points are just the runs of steps that some call alters. A call is allowed at a point just when it alters a step there, and a piece has no other calls (method.stet, piece.stet).
 - Placing, clearing or cycling a call alters only its spot, and moving one only the two involved. A move is refused only if there's no call, or one would land where it isn't allowed. Changing the number of leads loses only the calls of those that are taken off. Which spot a drag or an arrow key picks is only tested (piece.stet).
 - Editing the pattern makes up no call, and takes none from its lead or its steps. One is lost only if it no longer alters any of its steps, or a later one takes its spot (piece.stet, reshaping.stet).
-- Editing, adding or removing one change leaves the others as they were. Replacing the whole lead, changing the number of bells and reading what's typed are only tested (reshaping.stet).
+- Editing, adding or removing one change leaves the others as they were, and editing what one call rings leaves the plain lead and the other call alone. Replacing the whole lead, changing the number of bells and reading what's typed are only tested (reshaping.stet).
 
 **The call sheet**
 
@@ -63,7 +73,8 @@ These hold for every pattern and every calling. The claims are in site/src/rules
 
 - A suggested ending has the piece's own method, and leaves alone the calls in the leads that it keeps. It keeps the leads before the first repeat, less twelve at most, and the shortest is listed first (endings.stet).
 - It's also approved, because each one is rung and checked before it's offered.
-- These would hold if nothing were ever suggested. That the search finds endings, that they're short, and that it gives up leads only when it must, are only tested.
+- The leads that the search picks from include each call at every point that allows it (homeward.stet).
+- These would hold if nothing were ever suggested. That the search finds endings, that they're short, that all their new calls are rung, and that it gives up leads only when it must, are only tested.
 
 **Loops and saved pieces**
 
@@ -75,11 +86,11 @@ These hold for every pattern and every calling. The claims are in site/src/rules
 
 All the rest, including everything that the page draws, plays, saves and prints.
 
-- The rules' tests compare with well-known lead ends, plain courses and extents. They compare the shortest ending with a brute-force search, in two methods and in short made-up patterns.
+- The rules' tests compare with well-known lead ends, plain courses and extents. They compare the shortest ending with a brute-force search, in two methods and in short made-up patterns. They check how many leads it keeps on random true callings of up to 600 leads.
 - Thousands of drawn patterns and callings go through a link and a saved shelf, and are edited and shouted. The largest possible piece is linked, edited and listed, and a link from the first version is opened.
-- The page tests drag by mouse and finger, interrupt drags, read back the rows, lines and call sheet, and check the order, pitch and timing of the blows. Nine made-up pieces, one for each number of bells, are also opened, saved, passed on and printed.
+- The page tests drag by mouse and finger, interrupt drags, read back the rows, lines and call sheet, check that the playhead stays in view, and check the order, pitch and timing of the blows. Nine made-up pieces, one for each number of bells, are also opened, saved, passed on and printed.
 
-Nothing tests what the bells sound like. Two tabs are tested taking turns, but a browser has no lock on its storage, so if they save within a few milliseconds of each other, one edit can be lost.
+Nothing tests what the bells sound like. Two tabs are tested taking turns, and not saving at the same instant, since a browser has no lock on its storage.
 
 ## The code
 

@@ -4,7 +4,7 @@ import ./method { Call, Method, alters }
 import ./reshaping { Reshaped }
 import ./written { Written, write }
 
-// This is room for a full peal of any of the usual methods.
+// This is room for a peal of 5,000 changes, if a lead has nine or more.
 pub const most_leads = 600
 
 pub type LeadCount = Int where 1 <= it <= most_leads
