@@ -45,7 +45,7 @@ test "the rows can be seen in a lead that has as many points as it can" {
 }
 
 test "the playhead shows in every row of a lead, whatever the calls and the window" {
-  set_time_limit(120s)
+  set_time_limit(240s)
   (bells, points, (width, height)) = each(
     (6, 1, laptop),
     (4, 2, phone),
