@@ -82,3 +82,36 @@ test "the number of bells can change while they're ringing" {
   wait(2s)
   expect row(tab, 1) == "2143" and tab.texts(css("#place")) == ["Bell 4 in place 3"]
 }
+
+// The pairs of one change, as it's rung plain, with a bob and with a single.
+fn versions_of(tab: BrowserTab, change: Int) -> List<Text> {
+  var found = List<Text>()
+  for version in ["Plain lead", "With a bob", "With a single"] {
+    tab.click(version)
+    found.push(tab.value("Pairs of change {change}"))
+  }
+
+  tab.click("Plain lead")
+  found
+}
+
+test "Plain Bob Minor's calls are those of Plain Bob Major once there are eight bells" {
+  tab = opened()
+  tab.type("Bells", "8 bells")
+  expect tab.value("Place notation") == "x18x18x18x18x18x12"
+  expect versions_of(tab, 12) == ["3-4 5-6 7-8", "2-3 5-6 7-8", "5-6 7-8"]
+  enter(tab, "Place notation", "x18x18x18x18,12")
+  expect tab.is_visible("Plain Bob Major") and calls(tab) == "BPBSSP"
+  expect row(tab, 16) == "12357486" and row(tab, 96) == "17532486"
+}
+
+test "bells that are added one by one give the same lead, and can be taken away again" {
+  tab = opened()
+  tab.type("Bells", "7 bells")
+  expect versions_of(tab, 12)[1] == "2-3 5-6" and tab.value("Pairs of change 2") == "2-3 4-5 6-7"
+  tab.type("Bells", "8 bells")
+  expect tab.value("Place notation") == "x18x18x18x18x18x12"
+  expect versions_of(tab, 12) == ["3-4 5-6 7-8", "2-3 5-6 7-8", "5-6 7-8"]
+  tab.type("Bells", "6 bells")
+  expect tab.is_visible("Plain Bob Minor") and calls(tab) == "BPBSSP" and row(tab, 72) == "164352"
+}
