@@ -133,8 +133,26 @@ pub fn without_step(method: Method, index: Int) -> Reshaped? {
   Reshaped { method: try Method.of(method.bells, steps), at: index }
 }
 
+// Each bell that was there before swaps as it did, if its partner still is. Each new one swaps with
+// the place before it just when that isn't in a swap already.
+spec fn is_refitted(before: Change, had: Int, after: Change, bells: Int) -> Bool {
+  every place in 1..bells {
+    after.swaps(place - 1)
+      == if place < had { before.swaps(place - 1) } else { not after.swaps(place - 2) }
+  }
+}
+
 // Keeps the swaps that there are still bells for. New bells stay put until they're given some.
 pub fn with_bells(method: Method, bells: BellCount) -> Reshaped? {
+  claim result is some(edited)
+    and edited.method.bells == bells
+    and edited.method.steps.size == method.steps.size
+    and every index, step in edited.method.steps {
+      every call: Call? {
+        is_refitted(method.steps[index].rung_with(call), method.bells, step.rung_with(call), bells)
+      }
+    }
+
   steps = method.steps.map(step => Step {
     plain: refit(step.plain, bells),
     bob: refit(step.bob, bells),

@@ -100,6 +100,21 @@ test "on another number of bells, every swap that fits is kept" (sketch: Sketch,
   }
 }
 
+test "a lead-end method on more bells gets the calls that ringers know" {
+  (from, to, lead) = each(
+    ("Plain Bob Minimus", "Plain Bob Minor", "x16x16x16,12"),
+    ("Plain Bob Minimus", "Plain Bob Royal", "x10x10x10x10x10,12"),
+    ("Cambridge Surprise Minor", "Yorkshire Surprise Major", "x38x14x58x16x12x38x14x78,12"),
+    ("Little Bob Minor", "Little Bob Maximus", "x1Tx14,12"),
+    ("Grandsire Doubles", "Grandsire Triples", "3.1.7.1.7.1.7.1.7.1.7.1.7.1"),
+  )
+
+  (piece, known) = (called(from, "BPS"), called(to, "BPS"))
+  larger = reshaped(piece, with_bells(piece.method, known.method.bells))
+  typed = reshaped(larger, with_plain_lead(larger.method, read_places(lead, known.method.bells)))
+  expect typed.method == known.method and typed.calls == known.calls
+}
+
 test "a new plain lead is rung as it was typed, and no call comes of it" (
   first: Sketch,
   second: Sketch,
