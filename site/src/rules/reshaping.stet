@@ -142,7 +142,8 @@ spec fn is_refitted(before: Change, had: Int, after: Change, bells: Int) -> Bool
   }
 }
 
-// Keeps the swaps that there are still bells for. New bells stay put until they're given some.
+// Keeps the swaps that there are still bells for. New bells are added one at a time, and each swaps
+// with the place before it if that had no swap.
 pub fn with_bells(method: Method, bells: BellCount) -> Reshaped? {
   claim result is some(edited)
     and edited.method.bells == bells
@@ -154,14 +155,15 @@ pub fn with_bells(method: Method, bells: BellCount) -> Reshaped? {
     }
 
   steps = method.steps.map(step => Step {
-    plain: refit(step.plain, bells),
-    bob: refit(step.bob, bells),
-    single: refit(step.single, bells),
+    plain: refit(step.plain, method.bells, bells),
+    bob: refit(step.bob, method.bells, bells),
+    single: refit(step.single, method.bells, bells),
   })
 
   Reshaped { method: try Method.of(bells, steps) }
 }
 
-fn refit(change: Change, bells: BellCount) -> Change {
-  Change.picking(bells, pair => change.swaps(pair))
+// `picking` passes over a new pair whose lower place is already in a swap.
+fn refit(change: Change, had: BellCount, bells: BellCount) -> Change {
+  Change.picking(bells, pair => change.swaps(pair) or pair + 1 >= had)
 }

@@ -91,19 +91,28 @@ test "a change that's added alternates with the last" {
   expect write(reshaped(piece, with_step_added(once.method))).plain == "x16x14x16x12x16"
 }
 
-test "on another number of bells, every swap that fits is kept" (sketch: Sketch, bells: BellCount) {
+// The pairs on another number of bells, with any new ones added one at a time.
+fn pairs_on(change: Change, had: Int, bells: Int) -> List<Int> {
+  var pairs = change.pairs.filter(pair => pair + 2 <= bells)
+  for new_place in had..bells {
+    if not pairs.has(new_place - 2) { pairs.push(new_place - 1) }
+  }
+
+  pairs
+}
+
+test "every swap that fits is kept, and new bells pair off" (sketch: Sketch, bells: BellCount) {
   before = sketch.piece().method
   after = with_bells(before, bells)?.method else panic("the edit was refused")
   for call in [none, some(Call.bob), some(Call.single)] {
     expect after.changes(call).map(change => change.pairs)
-      == before.changes(call).map(change => change.pairs.filter(pair => pair + 2 <= bells))
+      == before.changes(call).map(change => pairs_on(change, before.bells, bells))
   }
 }
 
 test "a lead-end method on more bells gets the calls that ringers know" {
   (from, to, lead) = each(
-    ("Plain Bob Minimus", "Plain Bob Minor", "x16x16x16,12"),
-    ("Plain Bob Minimus", "Plain Bob Royal", "x10x10x10x10x10,12"),
+    ("Plain Bob Minor", "Plain Bob Royal", "x10x10x10x10x10,12"),
     ("Cambridge Surprise Minor", "Yorkshire Surprise Major", "x38x14x58x16x12x38x14x78,12"),
     ("Little Bob Minor", "Little Bob Maximus", "x1Tx14,12"),
     ("Grandsire Doubles", "Grandsire Triples", "3.1.7.1.7.1.7.1.7.1.7.1.7.1"),
@@ -113,6 +122,12 @@ test "a lead-end method on more bells gets the calls that ringers know" {
   larger = reshaped(piece, with_bells(piece.method, known.method.bells))
   typed = reshaped(larger, with_plain_lead(larger.method, read_places(lead, known.method.bells)))
   expect typed.method == known.method and typed.calls == known.calls
+}
+
+test "a call whose last bell stayed put gets a swap there, which is why calls need checking" {
+  method = with_bells(called("Plain Bob Minimus", "P").method, 6)?.method
+  written = write(Piece.plain("", method else panic("the edit was refused"), 1))
+  expect (written.bob, written.single) == ("x16x16x16x16", "x16x16x16x1236")
 }
 
 test "a new plain lead is rung as it was typed, and no call comes of it" (
