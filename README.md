@@ -64,7 +64,8 @@ These hold for every pattern and every calling. The claims are in site/src/rules
 - A method's call points are just the runs of steps that some call alters. A call is allowed at a point just when it alters a step there, and a piece has no other calls (method.stet, piece.stet).
 - Placing, clearing or cycling a call alters only its spot, and moving one only the two involved. A move is refused only if there's no call, or one would land where it isn't allowed. Changing the number of leads loses only the calls of those that are taken off. Which spot a drag or an arrow key picks is only tested (piece.stet).
 - Editing the pattern makes up no call, and takes none from its lead or its steps. One is lost only if it no longer alters any of its steps, or a later one takes its spot (piece.stet, reshaping.stet).
-- Editing, adding or removing one change leaves the others as they were, and editing what one call rings leaves the plain lead and the other call alone. Replacing the whole lead, changing the number of bells and reading what's typed are only tested (reshaping.stet).
+- Editing, adding or removing one change leaves the others as they were, and editing what one call rings leaves the plain lead and the other call alone. Replacing the whole lead and reading what's typed are only tested (reshaping.stet).
+- On another number of bells, every swap that fits is kept, and each new bell follows the rule above. Adding bells loses no call, and taking them away again gives back the piece (reshaping.stet, piece.stet).
 
 **The call sheet**
 

@@ -51,6 +51,16 @@ pub fn Change.toggled(self, bells: BellCount, pair: Size) -> Change {
   })
 }
 
+// There's only one way to write a set of swaps.
+pub proof fn same_swaps_same_change(a: Change, b: Change) {
+  require every pair in 0..most_bells - 1 { a.swaps(pair) == b.swaps(pair) }
+  claim a == b
+
+  prove every count in 0..=min(a.pairs.size, b.pairs.size) {
+    every index in 0..count { a.pairs[index] == b.pairs[index] }
+  }
+}
+
 test "switching a pair on releases its neighbors, and switching it off leaves them alone" {
   cross = Change.picking(8, _ => true)
   expect cross.pairs == [0, 2, 4, 6]

@@ -94,6 +94,54 @@ fn find_points(steps: [Step]) -> List<CallPoint> {
   points
 }
 
+// The calls alter the same steps of both methods.
+pub spec fn are_called_alike(a: Method, b: Method) -> Bool {
+  a.steps.size == b.steps.size and every index in 0..a.steps.size {
+    every call: Call { alters(call, a.steps[index]) == alters(call, b.steps[index]) }
+  }
+}
+
+pub proof fn called_alike_same_points(a: Method, b: Method) {
+  require are_called_alike(a, b)
+  claim a.points == b.points
+
+  points_agree_until(a, b, max(a.points.size, b.points.size))
+}
+
+proof fn points_agree_until(a: Method, b: Method, count: Size) {
+  require are_called_alike(a, b)
+  claim every index in 0..count { a.points.get(index) == b.points.get(index) }
+
+  if count > 0 {
+    points_agree_until(a, b, count - 1)
+    next_point_is_covered(a, b, count - 1)
+    next_point_is_covered(b, a, count - 1)
+  }
+}
+
+// If the earlier points agree, the second method's next one starts no later than the first's, and
+// ends no sooner if they start together.
+proof fn next_point_is_covered(a: Method, b: Method, next: Size) {
+  require are_called_alike(a, b)
+  require every index in 0..next { a.points.get(index) == b.points.get(index) }
+  claim if a.points.get(next) is some(own) {
+    b.points.get(next) is some(other)
+      and other.first <= own.first
+      and (other.first < own.first or own.last <= other.last)
+  }
+
+  if a.points.get(next) is some(own) {
+    prove every step in own.first..=own.last {
+      alters(:bob, a.steps[step]) or alters(:single, a.steps[step])
+    }
+
+    prove every step in own.first..=own.last { b.point_at(step) is not none }
+    prove b.point_at(own.first) is some(point) and point >= next
+    spec end = b.points[next].last
+    prove b.point_at(end + 1) is none
+  }
+}
+
 // Which of the lead's call points covers this step, if any does.
 pub fn Method.point_at(self, step: Int) -> Int? {
   claim if result is some(point) { 0 <= point < @points.size }

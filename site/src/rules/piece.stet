@@ -1,7 +1,7 @@
 // A piece is a method, a number of leads, and the calls that the conductor makes along the way.
-import ./change { Change }
-import ./method { Call, Method, alters }
-import ./reshaping { Reshaped }
+import ./change { BellCount, Change }
+import ./method { Call, Method, alters, called_alike_same_points }
+import ./reshaping { Reshaped, added_bells_keep_the_method, with_bells }
 import ./written { Written, write }
 
 // This is room for a peal of 5,000 changes, if a lead has nine or more.
@@ -278,6 +278,25 @@ spec fn Piece.is_carried_from(self, before: Piece, reshaped: Reshaped, next: Spo
     and @leads == before.leads
     and has_no_others
     and has_them_all
+}
+
+fn on_bells(take piece: Piece, bells: BellCount) -> Piece {
+  piece.set_method(with_bells(piece.method, bells) else panic("any number of bells will do"))
+  piece
+}
+
+// Adding bells loses no call, and taking them away again gives back the piece.
+pub proof fn added_bells_lose_nothing(piece: Piece, bells: BellCount) {
+  spec larger = on_bells(piece, bells)
+
+  require bells >= piece.method.bells
+
+  claim larger.method.points == piece.method.points and larger.calls == piece.calls
+  claim on_bells(larger, piece.method.bells) == piece
+
+  added_bells_keep_the_method(piece.method, larger.method)
+  called_alike_same_points(larger.method, piece.method)
+  called_alike_same_points(on_bells(larger, piece.method.bells).method, piece.method)
 }
 
 // The change at this index is one of the spot's own steps, in the spot's own lead.

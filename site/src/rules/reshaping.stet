@@ -1,7 +1,7 @@
 // The edits that a conductor can make to a method. Each returns none if it would leave the lead
 // empty or too long.
-import ./change { BellCount, Change }
-import ./method { Call, Method, Step, alters }
+import ./change { BellCount, Change, same_swaps_same_change }
+import ./method { Call, Method, Step, alters, are_called_alike }
 
 // A method after an edit. Any steps that were added or taken out start at step `at`.
 pub data Reshaped { method: Method, at: Size = 0 }
@@ -165,5 +165,41 @@ pub fn with_bells(method: Method, bells: BellCount) -> Reshaped? {
 
 // `picking` passes over a new pair whose lower place is already in a swap.
 fn refit(change: Change, had: BellCount, bells: BellCount) -> Change {
+  claim every pair in result.pairs { pair < bells - 1 }
+  claim is_refitted(change, had, result, bells)
+
   Change.picking(bells, pair => change.swaps(pair) or pair + 1 >= had)
+}
+
+// Taking added bells away gives back the change, so no two changes become one when they're added.
+proof fn refit_is_undone(change: Change, had: BellCount, bells: BellCount) {
+  spec undone = refit(refit(change, had, bells), bells, had)
+
+  require change.fits(had) and had <= bells
+
+  claim undone == change
+
+  prove every pair in undone.pairs { pair < had - 1 }
+  prove every pair in 0..had - 1 { refit(change, had, bells).swaps(pair) == change.swaps(pair) }
+  prove every pair in 0..had - 1 { undone.swaps(pair) == change.swaps(pair) }
+  same_swaps_same_change(undone, change)
+}
+
+pub proof fn added_bells_keep_the_method(method: Method, larger: Method) {
+  spec bells = larger.bells
+
+  require bells >= method.bells and with_bells(method, bells)?.method == larger
+
+  claim are_called_alike(larger, method)
+  claim with_bells(larger, method.bells)?.method.steps == method.steps
+
+  prove every step in method.steps {
+    refit(refit(step.plain, method.bells, bells), bells, method.bells) == step.plain
+      and refit(refit(step.bob, method.bells, bells), bells, method.bells) == step.bob
+      and refit(refit(step.single, method.bells, bells), bells, method.bells) == step.single
+  } by {
+    refit_is_undone(step.plain, method.bells, bells)
+    refit_is_undone(step.bob, method.bells, bells)
+    refit_is_undone(step.single, method.bells, bells)
+  }
 }
