@@ -1,5 +1,5 @@
 import test_tabs { BrowserTab, css, open_tab, wait }
-import ./helpers { Silence, enter, heard }
+import ./helpers { Silence, enter, heard, row }
 import ./state/speaker { Speaker }
 
 with test_tabs, Speaker = Silence {}
@@ -61,4 +61,57 @@ test "the traced bell can be left silent" {
   tab.click("Play")
   wait(3100ms)
   expect heard() == "12356" + "21365"
+}
+
+fn loop_rows(tab: BrowserTab, first: Int, last: Int) {
+  enter(tab, "Last row", "{last}")
+  enter(tab, "First row", "{first}")
+}
+
+// Notes the bell that strikes on each beat, or a dash for a gap.
+data Ear { blows: Int = 0, beats: Text = "" }
+
+fn play(tab: BrowserTab) -> Ear {
+  ear = Ear { blows: heard().size }
+  tab.click("Play")
+  wait(125ms)
+  ear
+}
+
+fn Ear.listen(edit self, beats: Int) {
+  for _ in 0..beats {
+    struck = heard()
+    @beats.add(if struck.size == @blows { "-" } else { struck[@blows..] })
+    @blows = struck.size
+    wait(250ms)
+  }
+}
+
+// The beats of these rows, with the gap after each even one.
+fn beats_of(tab: BrowserTab, numbers: [Int]) -> Text {
+  numbers.map(number => row(tab, number) + if number % 2 == 0 { "-" } else { "" }).join("")
+}
+
+fn rows(first: Int, last: Int) -> List<Int> { List.filled_by(last - first + 1, i => first + i) }
+
+fn expect_played(tab: BrowserTab, beats: Str) {
+  var ear = play(tab)
+  ear.listen(beats.size)
+  expect ear.beats == beats
+}
+
+test "a lead's loop leaves out its first row when it comes round, and still shows it" {
+  set_time_limit(120s)
+  tab = open_tab("/")
+  tab.click("Loop lead 3")
+  expect_played(tab, beats_of(tab, rows(24, 36) + rows(25, 36) + rows(25, 36)))
+  expect looped(tab) == ("24", "36")
+  expect tab.texts(css(".looped .count")) == rows(24, 36).map(number => "{number}")
+}
+
+test "a loop of one row has the gap after every second ringing" {
+  tab = open_tab("/")
+  tab.click("Loop")
+  loop_rows(tab, 0, 0)
+  expect_played(tab, "123456-123456123456-123456123456-123456")
 }
