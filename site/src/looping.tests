@@ -115,3 +115,56 @@ test "a loop of one row has the gap after every second ringing" {
   loop_rows(tab, 0, 0)
   expect_played(tab, "123456-123456123456-123456123456-123456")
 }
+
+test "a loop keeps the rhythm, whatever its length and whichever stroke it starts on" {
+  set_time_limit(120s)
+  (first, size) = (each(1, 2), each(2, 3, 4))
+  last = first + size - 1
+  tab = open_tab("/")
+  tab.click("Loop")
+  loop_rows(tab, first, last)
+  again = rows(first + size % 2, last)
+  expect_played(tab, beats_of(tab, rows(first, last) + again + again[..1]))
+}
+
+test "a loop of one row starts with that row's own stroke" {
+  tab = open_tab("/")
+  tab.click("Loop")
+  loop_rows(tab, 1, 1)
+  expect_played(tab, "214365214365-214365214365-2")
+}
+
+test "a loop of the whole piece rings rounds once at its join" {
+  tab = open_tab("/")
+  tab.press_in("Row 60: Single", "right")
+  tab.click("Loop")
+  loop_rows(tab, 0, 72)
+  tab.click(css("#row-71"))
+  expect_played(tab, "123465123456-214365")
+}
+
+test "a loop of one row that's widened at either stroke keeps the rhythm" {
+  set_time_limit(120s)
+  (beats_before, expected) =
+    each((3, "123456-214365241635-2"), (9, "123456-123456123456-214365241635-2"))
+
+  tab = open_tab("/")
+  tab.click("Loop")
+  loop_rows(tab, 0, 0)
+  var ear = play(tab)
+  ear.listen(beats_before)
+  enter(tab, "Last row", "2")
+  ear.listen(expected.size - beats_before)
+  expect ear.beats == expected
+}
+
+test "a row outside the loop isn't rung, even if it's picked during playback" {
+  tab = open_tab("/")
+  tab.click("Loop")
+  loop_rows(tab, 1, 2)
+  tab.click("Play")
+  wait(1600ms)
+  tab.click(css("#row-30"))
+  wait(2900ms)
+  expect heard() == "214365" + "2" + "214365" + "241635"
+}

@@ -20,6 +20,11 @@ pub fn next_row(row: Size, last_row: Size, practice: Span?) -> Int? {
       and (next == row + 1 or (next == span.first and not span.first <= row < span.last))
   }
 
+  // Odd rows are handstrokes and even ones are backstrokes, and in a loop they alternate.
+  claim if practice is some(span) and span.has(row) and span.first < span.last {
+    result is some(next) and next % 2 != row % 2
+  }
+
   claim if practice is none {
     result == if row < last_row { some(row + 1) } else { none }
   }
