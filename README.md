@@ -42,6 +42,8 @@ Where the brief is silent, the page does this:
 - A call is said two rows before the first row that it alters, or in the opening row if that's too soon. It brings up the row that ends its call point. If two are close together, playback shows the one that was said last.
 - When the pattern is edited, a call stays with the first of its steps that it still alters, and is dropped if there's none. A new lead is lined up with the old one at its end. If two call points run together, the later one's call stays.
 - Bells are added one at a time, however many are asked for. In every change, plain or called, the new bell swaps with the place before it if that place had no swap, and otherwise stays put. No rule suits every method, so check the calls afterwards: on six bells, Plain Bob Minimus's bob becomes 16, where Plain Bob Minor has 14. Taking bells away keeps the swaps that still fit.
+- Even rows are backstrokes, and have a gap after them. To keep the strokes alternating, a loop with an odd number of rows, three or more, leaves out its first whenever it comes round. A loop of one row rings it at each stroke in turn, starting with its own. If it's widened during the other stroke, it rings the row once more before it goes on.
+- Playback that's outside a loop starts afresh from the loop's first row, at that row's own stroke. That's at once if a row outside is picked, and when the row ends if the loop is moved off it.
 - On an odd number of bells, one more is heard at the end of every row. It isn't part of the rows.
 - The calls stay in view as a long lead scrolls, unless it has more than four call points.
 - A title is saved however you leave it. The other fields take effect on Enter or when the focus leaves, so what's half typed in one is dropped by a reload.
@@ -80,7 +82,7 @@ These hold for every pattern and every calling. The claims are in site/src/rules
 
 **Loops and saved pieces**
 
-- The row that follows another in a practice loop is within the loop, and skips none of it (loops.stet).
+- Playback starts within a loop and stays there, and its strokes alternate. It skips only the first row of an odd loop, on coming round. That the player follows this, and leaves the gaps, is only tested (loops.stet).
 - Opening a piece keeps every other one on the shelf, except an unedited one from the library, and deleting one keeps all the others. Telling whether a piece is unedited is only tested (shelf.stet).
 - If a piece's written form is read back with the same method, it has the same title, leads and calls too. That it's read back at all, that its method is the same, and the JSON and the link around it, are only tested (written.stet).
 

@@ -18,8 +18,15 @@ pub fn frequency_of(bell: Int, bells: Int) -> F64 {
   tenor_frequency * 2.0.pow(F64(major_scale[with_cover(bells) - bell]) / 12.0)
 }
 
-// Ringers leave one silent beat after every second row, which they call the handstroke gap.
-pub fn has_gap_after(row: Int) -> Bool { row % 2 == 0 }
+// A bell swings one way and then the other. Ringers leave one silent beat after each backstroke,
+// which they call the handstroke gap.
+pub type Stroke = hand | back
+
+pub fn stroke_of(row: Int) -> Stroke {
+  claim (result == :back) == (row % 2 == 0)
+
+  if row % 2 == 0 { :back } else { :hand }
+}
 
 // A conductor calls two rows ahead, to give the band time.
 pub fn row_to_call_in(first_altered: Int) -> Int { max(0, first_altered - 2) }

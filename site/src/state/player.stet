@@ -1,6 +1,6 @@
 // Playback, which rings the piece as it stands and so follows edits while it plays.
-import ../rules/loops { next_row }
-import ../rules/striking
+import ../rules/loops { Pull, next_pull, row_to_start_from }
+import ../rules/striking { Stroke, stroke_of }
 import ./editor
 import ./practice
 import ./speaker { Speaker }
@@ -29,8 +29,9 @@ pub fn follow(bell: Int) { @chosen_bell = bell }
 
 pub fn set_pace(rows_a_minute: Int) { @rows_a_minute = rows_a_minute }
 
+// During playback, the playhead can't be moved out of a loop.
 pub fn cue(row: Int) {
-  @cued_row = row
+  @cued_row = if @is_playing { row_to_start_from(row, practice.span) } else { row }
   @cues += 1
   viewport.reveal_row(@row)
 }
@@ -38,15 +39,9 @@ pub fn cue(row: Int) {
 pub fn play_or_pause() {
   if @is_playing { return pause() }
   Speaker.wake()
-  cue(row_to_start_at())
   @is_playing = true
-}
-
-fn row_to_start_at() -> Int {
-  match practice.span {
-    some(span) => if span.has(@row) { @row } else { span.first }
-    none => if @row == editor.actual.changes() { 0 } else { @row }
-  }
+  is_over = not practice.is_on and @row == editor.actual.changes()
+  cue(if is_over { 0 } else { @row })
 }
 
 pub fn rewind() { cue(practice.span?.first else 0) }
@@ -79,15 +74,17 @@ task play {
   run while @is_playing
   restart on @cues
 
-  var due = Clock.monotonic()
+  var due = Clock.monotonic(), stroke = stroke_of(@row)
   loop {
-    await ring_row(edit due)
-    next = next_row(@row, editor.actual.changes(), practice.span) else return pause()
-    move_on(next)
+    await ring_row(stroke, edit due)
+    next = next_pull(Pull { row: @row, stroke }, editor.actual.changes(), practice.span)
+      else return pause()
+    stroke = next.stroke
+    move_on(next.row)
   }
 }
 
-fn ring_row(edit due: MonotonicTime) {
+fn ring_row(stroke: Stroke, edit due: MonotonicTime) {
   bells = editor.piece.method.bells
   blows = striking.blows_of(editor.actual.rows[@row])
   for place, bell in blows {
@@ -99,7 +96,7 @@ fn ring_row(edit due: MonotonicTime) {
     }
 
     @sounding = bell
-    beats = if place == blows.size - 1 and striking.has_gap_after(@row) { 2 } else { 1 }
+    beats = if place == blows.size - 1 and stroke == :back { 2 } else { 1 }
     due += 1m * beats / (@rows_a_minute * blows.size)
     await sleep(due - now)
   }
