@@ -41,6 +41,7 @@ Where the brief is silent, the page does this:
 - An ending keeps the leads before the first repeat. If it finds no way home from there, it gives up more, one at a time, to a limit of twelve. The search tries each call at every point, but only forty ways to make two calls in a lead, and never three. It also stops after a set amount of work, so it can miss an ending or the shortest one.
 - A call is said two rows before the first row that it alters, or in the opening row if that's too soon. It brings up the row that ends its call point. If two are close together, playback shows the one that was said last.
 - When the pattern is edited, a call stays with the first of its steps that it still alters, and is dropped if there's none. A new lead is lined up with the old one at its end. If two call points run together, the later one's call stays.
+- Presses that follow one another on the same change, in the same version of the lead, give just what typing their result would have given before the first. So a call that one press drops can come back with the next. Any other edit, Undo, Redo, opening a piece, an edit in another tab or a reload ends the run, but looking at another version or panel doesn't. Each press is one step for Undo, and says how many calls it drops, even if it brings back others.
 - Bells are added one at a time, however many are asked for. In every change, plain or called, the new bell swaps with the place before it if that place had no swap, and otherwise stays put. No rule suits every method, so check the calls afterwards: on six bells, Plain Bob Minimus's bob becomes 16, where Plain Bob Minor has 14. Taking bells away keeps the swaps that still fit.
 - Even rows are backstrokes, and have a gap after them. To keep the strokes alternating, a loop with an odd number of rows, three or more, leaves out its first whenever it comes round. A loop of one row rings it at each stroke in turn, starting with its own. If it's widened during the other stroke, it rings the row once more before it goes on.
 - Playback that's outside a loop starts afresh from the loop's first row, at that row's own stroke. That's at once if a row outside is picked, and when the row ends if the loop is moved off it.

@@ -124,6 +124,7 @@ type Interruption =
   | typing
   | title
   | call
+  | undo
   | undo_and_redo
   | opening
   | other_tab
@@ -145,6 +146,10 @@ test "anything else that's done between two presses ends their run" {
     :typing => for pairs in ["", "1-2 3-4 5-6"] { enter(tab, "Pairs of change 1", pairs) }
     :title => for title in ["Mine", "One call astray"] { enter(tab, "Title", title) }
     :call => for label in ["Row 72: no call", "Row 72: Single"] { tab.click(label) }
+    :undo => {
+      press(tab, 1)
+      tab.click("Undo")
+    }
     :undo_and_redo => for button in ["Undo", "Redo"] { tab.click(button) }
     :opening => tab.visit("/#{link.fragment_for(pressed)}")
     :other_tab => {

@@ -248,6 +248,17 @@ pub fn Piece.set_method(edit self, reshaped: Reshaped) {
   self = piece
 }
 
+// How many calls an edit to the pattern has dropped. It goes lead by lead, since a press can drop
+// the call in one and bring back the call in another.
+pub fn Piece.calls_lost_since(self, before: Piece) -> Int {
+  var lost = 0
+  for lead in 0..before.leads { lost += max(0, before.calls_in(lead) - @calls_in(lead)) }
+
+  lost
+}
+
+fn Piece.calls_in(self, lead: Int) -> Int { @spots_in(lead).count(spot => @calls.has(spot)) }
+
 pub spec fn is_before(a: Spot, b: Spot) -> Bool {
   a.lead < b.lead or (a.lead == b.lead and a.point < b.point)
 }

@@ -5,6 +5,7 @@ import ../rules/change { BellCount, Change, fewest_bells, most_bells }
 import ../rules/library
 import ../rules/method { Call, longest_lead }
 import ../rules/notation
+import ../rules/piece { Piece }
 import ../rules/reshaping { Reshaped }
 import ../rules/row { Row }
 import ../state/editor
@@ -17,9 +18,23 @@ live method = editor.piece.method
 
 fn reshape(reshaped: Reshaped?) {
   wanted = reshaped else return toasts.show("A lead has from 1 to {longest_lead} changes.")
-  calls_before = editor.piece.calls.size
+  before = copy editor.piece
   editor.change(it => it.set_method(wanted))
-  lost = calls_before - editor.piece.calls.size
+  report_calls_lost_since(before)
+}
+
+fn press(index: Int, version: Call?, change: Change) {
+  before = copy editor.piece
+  editor.change_in_run(index, version, it => {
+    edited = reshaping.with_change(it.method, index, version, change)
+    it.set_method(edited else panic("a run keeps the lead's length and its bells"))
+  })
+
+  report_calls_lost_since(before)
+}
+
+fn report_calls_lost_since(before: Piece) {
+  lost = editor.piece.calls_lost_since(before)
   if lost > 0 {
     toasts.show(
       "That left no place for {lost.with_noun("call", "calls")}. Undo will put things back."
@@ -106,7 +121,7 @@ view StepLine(index: Int, version: Call?, row: Row, change: Change) {
       number={index + 1}
       row={row}
       change={change}
-      on.toggle={set(change.toggled(@method.bells, value))}
+      on.toggle={press(index, version, change.toggled(@method.bells, value))}
     />
     <CheckedField
       label="Pairs of change {index + 1}"
