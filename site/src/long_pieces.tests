@@ -1,8 +1,10 @@
+import codec
 import json
-import test_tabs { css, open_blank_tab, open_tab, wait }
-import ./helpers { enter, open_piece }
-import ./rules/library { called }
+import test_tabs { BrowserTab, becomes_true, css, open_blank_tab, open_tab, wait }
+import ./helpers { enter, open_piece, verdict }
+import ./rules/library { called, plain_courses }
 import ./rules/shelf { Shelf }
+import ./rules/written { Written }
 
 with test_tabs
 
@@ -38,4 +40,27 @@ test "a wider window draws more of the leads" {
   expect tab.count(css(".lead")) == 16
   tab.resize(3000, 900)
   expect tab.count(css(".lead")) == 28
+}
+
+fn expect_peal_overrun(tab: BrowserTab) {
+  expect tab.texts(css("#length, #first-repeat"))
+    == ["5,600 changes in 700 leads", "Row 5040 is row 0 again"]
+  expect becomes_true(60s, () => tab.count(css(".ending")) > 0)
+  expect tab.texts(css(".ending .length"))[0] == "5,040 changes"
+}
+
+test "a peal of Little Bob opens from a link, and can be taken on to 700 leads and no further" {
+  set_time_limit(120s)
+  course = plain_courses.first_where(it => it.title == "Little Bob Maximus") else panic("it's gone")
+  part = "P".repeat(10) + "B" + "P".repeat(9) + "S"
+  peal = Written { ..course, leads: 630, calls: part.repeat(30) }
+  tab = open_tab("/#piece={codec.base64(json.encode(peal))}")
+  expect tab.texts(css("#length")) == ["5,040 changes in 630 leads"] and verdict(tab) == "Approved"
+  enter(tab, "Leads", "700")
+  expect_peal_overrun(tab)
+  tab.reload()
+  expect_peal_overrun(tab)
+  enter(tab, "Leads", "701")
+  expect tab.is_visible("Leads has to be a number from 1 to 700.") and tab.value("Leads") == "700"
+  expect tab.is_disabled("Add a lead")
 }
