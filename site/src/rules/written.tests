@@ -27,3 +27,9 @@ test "a damaged piece isn't read" {
     expect damaged.piece() is none
   }
 }
+
+test "a piece is read just when it has from 1 to 700 leads" {
+  leads = each(0, 1, 600, 601, 700, 701)
+  written = Written { ..write(called("Little Bob Minor", "B")), leads, calls: "B".repeat(leads) }
+  expect (written.piece() is not none) == (1 <= leads <= 700)
+}
