@@ -34,7 +34,7 @@ The page opens on a piece that's one move from being right. Drag its last single
 
 Where the brief is silent, the page does this:
 
-- A piece opens in rounds, and has 4 to 12 bells, up to 64 changes in a lead, and up to 600 leads.
+- A piece opens in rounds, and has 4 to 12 bells, up to 64 changes in a lead, and up to 700 leads.
 - If rounds comes up during the last lead, the piece ends there, and any later call is faded and isn't printed. In an earlier lead, it's a repeat.
 - A piece needs at least two changes to come home.
 - A call that's moved onto another trades places with it. One from the tray replaces it.
@@ -91,7 +91,7 @@ These hold for every pattern and every calling. The claims are in site/src/rules
 
 All the rest, including everything that the page draws, plays, saves and prints.
 
-- The rules' tests compare with well-known lead ends, plain courses and extents. They compare the shortest ending with a brute-force search, in two methods and in short made-up patterns. They check how many leads it keeps on random true callings of up to 600 leads.
+- The rules' tests compare with well-known lead ends, plain courses and extents. They compare the shortest ending with a brute-force search, in two methods and in short made-up patterns. They check how many leads it keeps on random true callings of up to 700 leads.
 - Thousands of drawn patterns and callings go through a link and a saved shelf, and are edited and shouted. The largest possible piece is linked, edited and listed, and a link from the first version is opened.
 - The page tests drag by mouse and finger, interrupt drags, read back the rows, lines and call sheet, check that the playhead stays in view, and check the order, pitch and timing of the blows. Nine made-up pieces, one for each number of bells, are also opened, saved, passed on and printed.
 

@@ -42,13 +42,13 @@ test "leads can be added, removed and typed" {
 
 test "a length that can't be is refused" {
   tab = open_tab("/")
-  for wrong in ["0", "601", "many", ""] {
+  for wrong in ["0", "701", "many", ""] {
     tab.type("Leads", wrong)
     tab.press("enter")
     expect tab.value("Leads") == "6" and calls(tab) == "BPBSSP"
   }
 
-  expect tab.is_visible("Leads has to be a number from 1 to 600.")
+  expect tab.is_visible("Leads has to be a number from 1 to 700.")
 }
 
 test "each edit can be undone and redone" {

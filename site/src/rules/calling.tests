@@ -30,5 +30,5 @@ test "a call isn't printed if the bells stop in its point, but before it alters 
 
 test "the largest piece has a cue for every call" {
   cues = calling_of(ring(largest_piece()), 12)
-  expect cues.map(cue => cue.cue_number) == List.filled_by(600 * 32, call => 2 * call)
+  expect cues.map(cue => cue.cue_number) == List.filled_by(700 * 32, call => 2 * call)
 }

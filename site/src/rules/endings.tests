@@ -155,8 +155,8 @@ test "an ending keeps as many leads as any could" {
   (method, leads, seeds) = each(
     ("Grandsire Doubles", 10, 20),
     ("Kent Treble Bob Minor", 20, 20),
-    ("Plain Bob Major", 596, 3),
-    ("Plain Bob Major", 600, 3),
+    ("Plain Bob Major", 696, 3),
+    ("Plain Bob Major", 700, 3),
   )
 
   piece = unfinished_piece(called(method, "P").method, leads, each(0..seeds))
@@ -165,7 +165,7 @@ test "an ending keeps as many leads as any could" {
 
 test "a piece that has no room for more leads gives some up to come home" {
   set_time_limit(120s)
-  piece = unfinished_piece(called("Plain Bob Major", "P").method, 600, 0)
+  piece = unfinished_piece(called("Plain Bob Major", "P").method, 700, 0)
   expect not suggest_endings(piece).is_empty()
 }
 

@@ -8,7 +8,7 @@ test "a link brings back any piece whole" (sketch: Sketch) {
 
 test "a link holds the largest piece" {
   piece = largest_piece()
-  expect piece.calls.size == 600 * 32 and piece_in(fragment_for(piece)) == piece
+  expect piece.calls.size == 700 * 32 and piece_in(fragment_for(piece)) == piece
 }
 
 test "a link that's cut short anywhere is refused, and never read as another piece" {

@@ -4,8 +4,8 @@ import ./method { Call, Method, alters, called_alike_same_points }
 import ./reshaping { Reshaped, added_bells_keep_the_method, with_bells }
 import ./written { Written, write }
 
-// This is room for a peal of 5,000 changes, if a lead has nine or more.
-pub const most_leads = 600
+// This is room for a peal of 5,000 changes, if a lead has eight or more.
+pub const most_leads = 700
 
 pub type LeadCount = Int where 1 <= it <= most_leads
 

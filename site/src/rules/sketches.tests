@@ -108,7 +108,7 @@ pub fn largest_piece() -> Piece {
 
   // A regular calling would keep coming home, and so cut the last lead short.
   var rng = random.new(1), calls = List<Call?>()
-  for _ in 0..600 * 32 { calls.push(rng.choice(Call.all)) }
+  for _ in 0..700 * 32 { calls.push(rng.choice(Call.all)) }
 
-  Sketch { title: "Largest", bells: 12, steps, leads: 600, calls }.piece()
+  Sketch { title: "Largest", bells: 12, steps, leads: 700, calls }.piece()
 }
