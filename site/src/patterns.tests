@@ -115,3 +115,13 @@ test "bells that are added one by one give the same lead, and can be taken away 
   tab.type("Bells", "6 bells")
   expect tab.is_visible("Plain Bob Minor") and calls(tab) == "BPBSSP" and row(tab, 72) == "164352"
 }
+
+test "a call's line is just above the first row that it alters, which may be late in its point" {
+  tab = opened()
+  tab.click("With a single")
+  enter(tab, "Pairs of change 11", "1-2 5-6")
+  for (lead, row_below) in [(1, 12), (4, 47), (2, 23)] {
+    top = tab.attribute(css("#rule-{lead}-1"), "y1") else ""
+    expect tab.attribute(css("#row-{row_below}"), "transform") == "translate(0 {top})"
+  }
+}
