@@ -1,5 +1,7 @@
 import test_tabs { BrowserTab, css, open_tab, wait }
 import ./helpers { calls, open_piece, row, verdict }
+import ./rules/link
+import ./rules/written { Written }
 
 with test_tabs
 
@@ -107,4 +109,33 @@ test "in a lead with two call points, a call goes to the nearer rule or button" 
   expect calls(tab).starts_with("PPBPPP")
   tab.point_at(css("#spot-3-2"), 10.0, 10.0)
   expect calls(tab).starts_with("PPPPPB")
+}
+
+// The points are change 2, changes 4 to 10 and change 12. In the long one, a bob alters only the
+// last.
+fn with_a_late_bob(calling: Str) -> BrowserTab {
+  written = Written {
+    title: "",
+    bells: 6,
+    plain: "x16x16x16x16x16x12",
+    bob: "x14x16x16x16x14x14",
+    single: "x1234x1234.12.1234.12.1234.12.1234x1234",
+    leads: 2,
+    calls: calling,
+  }
+
+  open_tab("/#{link.fragment_for(written.piece() else panic("it's well written"))}")
+}
+
+test "a call that's held still stays on its spot, though its line is drawn further down" {
+  tab = with_a_late_bob("PPPPPP")
+  carry(tab, "New bob", "#lead-1")
+  tab.point_at(css("#lead-1 > svg"), 20.0, 80.0)
+  for _ in 0..10 {
+    expect calls(tab) == "PBPPPP"
+    wait(17ms)
+  }
+
+  tab.pointer_up()
+  expect calls(tab) == "PBPPPP"
 }

@@ -5,7 +5,7 @@ import ./rules/calling { calling_of }
 import ./rules/link
 import ./rules/piece { Piece }
 import ./rules/ringing { ring }
-import ./rules/sketches { scrambled_piece }
+import ./rules/sketches { every_spot, scrambled_piece }
 import ./rules/written { write }
 
 with test_tabs
@@ -25,6 +25,21 @@ test "the timeline shows every row and call, and marks just the rows that are ru
   twice = counted.filter(row => counted.count(other => other == row) > 1)
   expect tab.texts(css(".repeated .bells")) == twice
   expect verdict(tab) == if ringing.is_approved() { "Approved" } else { "Not approved" }
+}
+
+test "a call's line is above the first change that it alters, and an empty point's above its first" {
+  set_time_limit(120s)
+  piece = scrambled_piece(each(0..9))
+  tab = opened(piece)
+  for spot in every_spot(piece) {
+    var step = piece.method.points[spot.point].first
+    if piece.call_at(spot) is some(call) {
+      while not piece.method.steps[step].is_altered_by(call) { step += 1 }
+    }
+
+    rule = css("#rule-{spot.lead + 1}-{spot.point + 1}")
+    expect ["y1", "y2"].all(end => tab.attribute(rule, end) == "{20 * (step + 1)}")
+  }
 }
 
 test "the printed sheet has every cue, for whichever bell is traced" {
