@@ -40,6 +40,7 @@ Where the brief is silent, the page does this:
 - A call that's moved onto another trades places with it. One from the tray replaces it.
 - An ending keeps the leads before the first repeat. If it finds no way home from there, it gives up more, one at a time, to a limit of twelve. The search tries each call at every point, but only forty ways to make two calls in a lead, and never three. It also stops after a set amount of work, so it can miss an ending or the shortest one.
 - A call is said two rows before the first row that it alters, or in the opening row if that's too soon. It brings up the row that ends its call point. If two are close together, playback shows the one that was said last.
+- A placed call's line is drawn just above the first row that it alters, and an empty point's where the point begins. A drag can aim at either.
 - When the pattern is edited, a call stays with the first of its steps that it still alters, and is dropped if there's none. A new lead is lined up with the old one at its end. If two call points run together, the later one's call stays.
 - Presses that follow one another on the same change, in the same version of the lead, give just what typing their result would have given before the first. So a call that one press drops can come back with the next. Any other edit, Undo, Redo, opening a piece, an edit in another tab or a reload ends the run, but looking at another version or panel doesn't. Each press is one step for Undo, and says how many calls it drops, even if it brings back others.
 - Bells are added one at a time, however many are asked for. In every change, plain or called, the new bell swaps with the place before it if that place had no swap, and otherwise stays put. No rule suits every method, so check the calls afterwards: on six bells, Plain Bob Minimus's bob becomes 16, where Plain Bob Minor has 14. Taking bells away keeps the swaps that still fit.

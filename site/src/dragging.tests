@@ -139,3 +139,11 @@ test "a call that's held still stays on its spot, though its line is drawn furth
   tab.pointer_up()
   expect calls(tab) == "PBPPPP"
 }
+
+test "a call that's dropped on another's line, or where its point begins, replaces it" {
+  tab = with_a_late_bob("PBPPPP")
+  carry(tab, "New single", "#lead-1")
+  tab.point_at(css("#lead-1 > svg"), 20.0, each(80.0, 200.0))
+  tab.pointer_up()
+  expect calls(tab) == "PSPPPP"
+}

@@ -4,6 +4,7 @@ import extra/sortable/dragging
 import ../rules/method { Call }
 import ../rules/piece { Piece, Spot }
 import ./editor
+import ./viewport { row_height }
 
 // A call that's being dragged. One that came from the tray has no spot.
 pub data Held { call: Call, from: Spot? = none }
@@ -69,8 +70,6 @@ fn let_go() {
 
 pub fn spot_id(spot: Spot) -> HtmlName { "spot-{spot.lead + 1}-{spot.point + 1}" }
 
-pub fn rule_id(spot: Spot) -> HtmlName { "rule-{spot.lead + 1}-{spot.point + 1}" }
-
 // Anywhere over a lead will do, and the call snaps to the nearest spot in it that allows it.
 fn target_at(pointer: dragging.Point) -> Target? {
   if is_over("#tray", pointer) { return :tray }
@@ -89,8 +88,23 @@ fn is_over(selector: Str, pointer: dragging.Point) -> Bool {
 // Among the rows a person aims at the spot's rule, and below them at its button.
 fn distance_to(spot: Spot, pointer: dragging.Point) -> Int {
   is_among_rows = not is_over("#lead-{spot.lead + 1} footer", pointer)
-  id = if is_among_rows { rule_id(spot) } else { spot_id(spot) }
-  box = page.rect("#{id}") else return Int.max_value()
-  (dx, dy) = (box.x + box.width / 2.0 - pointer.x, box.y + box.height / 2.0 - pointer.y)
+  aimed_at = if is_among_rows { nearest_on_rule(spot, pointer) } else { middle_of_button(spot) }
+  point = aimed_at else return Int.max_value()
+  (dx, dy) = (point.x - pointer.x, point.y - pointer.y)
   (dx * dx + dy * dy).to_int_clamped(0, 1_000_000_000)
+}
+
+fn middle_of_button(spot: Spot) -> dragging.Point? {
+  box = try page.rect("#{spot_id(spot)}")
+  dragging.Point { x: box.x + box.width / 2.0, y: box.y + box.height / 2.0 }
+}
+
+// The rule that's drawn moves with the preview, so aiming at that would send a held call to and
+// fro. This is anywhere from where the point begins to where its rule was before the drag.
+fn nearest_on_rule(spot: Spot, pointer: dragging.Point) -> dragging.Point? {
+  rows = try page.rect("#lead-{spot.lead + 1} > svg")
+  top_row = editor.actual.span_of(spot.lead).first
+  start = rows.y + F64((editor.piece.first_row_of(spot) - top_row) * row_height)
+  rule = rows.y + F64((editor.piece.takes_effect_at(spot) - top_row) * row_height)
+  dragging.Point { ..pointer, y: pointer.y.clamp(start, rule) }
 }

@@ -40,9 +40,9 @@ pub view LeadRows(lead: Int) {
       <circle class="tracer" cx={x_of(place)} cy={y_of(player.row - @span.first)} r="8.5"/>
     }
     for spot in editor.shown.piece.spots_in(lead) key spot.point {
-      y = (@method.points[spot.point].first + 1) * row_height
+      y = (editor.shown.piece.takes_effect_at(spot) - @span.first) * row_height
       <line
-        id={carrying.rule_id(spot)}
+        id="rule-{spot.lead + 1}-{spot.point + 1}"
         data-call={editor.shown.piece.call_at(spot)}
         x1="6"
         x2={@width - 6}
