@@ -7,14 +7,6 @@ A timeline for change ringing. Move one of the conductor's calls, and every row 
     stet prove          # proves the claims
     stet release        # writes the site to site/dist
 
-## Questions for the owner
-
-1. **Is 600 leads enough?** Little Bob has eight changes in a lead, so it stops at 4,800, short of a peal. 630 leads would do.
-2. **Should a loop keep the strokes alternating?** It rings exactly the rows chosen, and jumps from the last to the first. A lead's loop includes the rows at both of its ends, so two backstrokes come together at the join, and a loop of a whole piece rings rounds twice. It could leave out its first row after the first time through.
-3. **Should a damaged save be rescued?** If one saved piece can't be read, none is shown. The page warns of that until the next edit, which moves the old text to `pieces.unread` in the browser's storage, where the page can't get at it. It could open the pieces that are sound. No way is known for the page itself to write such a save.
-4. **Should a call outlast an edit that passes through it?** Turning Plain Bob's last change from 12 to 16 takes two presses, and after the first it's the same as the bob, so the bob and its calls are dropped. Undo brings them back, and typing the change avoids it. The page could remember them.
-5. **Do two tabs need to be safe at the same instant?** If they save within about 5 ms of each other, one edit can be lost. Saving each piece by itself would narrow that to edits of the same piece, but changes how they're stored.
-
 ## Using it
 
 The page opens on a piece that's one move from being right. Drag its last single one lead later.
@@ -50,6 +42,11 @@ Where the brief is silent, the page does this:
 - The calls stay in view as a long lead scrolls, unless it has more than four call points.
 - A title is saved however you leave it. The other fields take effect on Enter or when the focus leaves, so what's half typed in one is dropped by a reload.
 - All of a browser's tabs show the same piece. An edit in one clears Undo in the others.
+
+## Limits
+
+- **A damaged save isn't rescued.** If one saved piece can't be read, none is shown. The page warns of that until the next edit, which moves the old text to `pieces.unread` in the browser's storage, where the page can't get at it. No way is known for the page itself to write such a save.
+- **Two tabs that save in the same instant can lose an edit.** That takes saves within about 5 ms of each other.
 
 ## What's proved
 
@@ -94,7 +91,8 @@ All the rest, including everything that the page draws, plays, saves and prints.
 
 - The rules' tests compare with well-known lead ends, plain courses and extents. They compare the shortest ending with a brute-force search, in two methods and in short made-up patterns. They check how many leads it keeps on random true callings of up to 700 leads.
 - Thousands of drawn patterns and callings go through a link and a saved shelf, and are edited and shouted. The largest possible piece is linked, edited and listed, and a link from the first version is opened.
-- The page tests drag by mouse and finger, interrupt drags, read back the rows, lines and call sheet, check that the playhead stays in view, and check the order, pitch and timing of the blows. Nine made-up pieces, one for each number of bells, are also opened, saved, passed on and printed.
+- Runs of presses are made on the page in drawn patterns. Each press is compared with typing its result, and so is the number of calls that it says were dropped. Each way of ending a run is tried.
+- The page tests drag by mouse and finger, interrupt drags, read back the rows, lines and call sheet, check that the playhead stays in view, and check the order, pitch and timing of the blows, with each gap in a loop. Nine made-up pieces, one for each number of bells, are also opened, saved, passed on and printed.
 
 Nothing tests what the bells sound like. Two tabs are tested taking turns, and not saving at the same instant, since a browser has no lock on its storage.
 
