@@ -131,10 +131,6 @@ proof fn next_point_is_covered(a: Method, b: Method, next: Size) {
   }
 
   if a.points.get(next) is some(own) {
-    prove every step in own.first..=own.last {
-      alters(:bob, a.steps[step]) or alters(:single, a.steps[step])
-    }
-
     prove every step in own.first..=own.last { b.point_at(step) is not none }
     prove b.point_at(own.first) is some(point) and point >= next
     spec end = b.points[next].last

@@ -179,9 +179,6 @@ proof fn refit_is_undone(change: Change, had: BellCount, bells: BellCount) {
 
   claim undone == change
 
-  prove every pair in undone.pairs { pair < had - 1 }
-  prove every pair in 0..had - 1 { refit(change, had, bells).swaps(pair) == change.swaps(pair) }
-  prove every pair in 0..had - 1 { undone.swaps(pair) == change.swaps(pair) }
   same_swaps_same_change(undone, change)
 }
 
@@ -199,7 +196,7 @@ pub proof fn added_bells_keep_the_method(method: Method, larger: Method) {
       and refit(refit(step.single, method.bells, bells), bells, method.bells) == step.single
   } by {
     refit_is_undone(step.plain, method.bells, bells)
-    refit_is_undone(step.bob, method.bells, bells)
-    refit_is_undone(step.single, method.bells, bells)
+    refit_is_undone(step.bob, method.bells, bells)  // A call's change is refitted in the same way.
+    refit_is_undone(step.single, method.bells, bells)  // So a call that differed still does.
   }
 }
