@@ -7,22 +7,59 @@ A timeline for change ringing. Move one of the conductor's calls, and every row 
     stet prove          # proves the claims
     stet release        # writes the site to site/dist
 
+## A question for the owner
+
+**What if rounds comes up in the last call's lead, but before that call?** In Stedman Doubles, `sF sH` comes round at row 38, so a third call at row 42 would be faded. That wouldn't be taking the calling whole, so the page refuses it, as it does a length that leaves a call out. The message gives the length that rings on past rounds.
+
 ## Using it
 
 The page opens on a piece that's one move from being right. Drag its last single one lead later.
 
 - **Calls.** Drag a bob or a single onto a lead, or press the + under it. Drag one back to the tray to remove it. The arrow keys move the call that has the focus.
+- **Calling.** Type the calls by position, such as `3(W 3H)`, and read any piece that way. See below.
 - **Pattern.** Press between two places to swap them, or type the pairs, such as `1-2 3-4`. Place notation works too. Edit the lead "with a bob" or "with a single" to say what that call does, and it's then allowed wherever it differs from the plain lead.
 - **Check** lists the repeated rows and suggests short endings. Point at an ending to see it, and press to take it.
 - **Play** rings the piece and traces the bell that you pick. **Loop** repeats any range of rows, and can leave your bell silent.
 - **Call sheet** prints the calls.
 - **Pieces** has fourteen methods, some examples and your own work, which is saved in the browser. The link button copies a piece to send to someone.
 
+## Callings by position
+
+A call's position is the traced bell's place in the row that ends the call's point, even if the bells stop sooner. Each rung call shows it, on the timeline and in suggested endings.
+
+| Name | Place |
+|-|-|
+| `H` | the last |
+| `W` | the last but one, on six bells or more |
+| `M` | the last but two, on seven or more |
+| `I`, `B` | 2nd and 3rd, for a bob |
+| `B`, `T` | 2nd and 3rd, for a single |
+| `F`, `V` | 4th and 5th |
+
+A single has `s` in front, as in `sH` or `s7`. Any name that fits is read, and so is the place's number. The page writes the first name that fits, or else the number. **Some methods name their positions differently, so numbers are the safe way** to copy a calling from a book.
+
+**Typing**
+
+- Spaces or commas separate calls, and capitals don't matter. Brackets need one between them and their neighbors too, and a line break counts as a space.
+- Each call goes to the first point after the previous call that allows it and where it would have that position. `H:2` takes the second such point.
+- A number straight before a letter or a bracket repeats it, as in `3H`, `2sW` or `2(W 3H)`. So `3(7)` is three bobs at 7ths, and `3H:2` is `H:2` three times. Brackets may nest, but can't be empty. Numbers start at 1.
+- The piece ends with the first lead, from the last call's on, in which rounds comes up. If none does within 700 leads, it ends with the last call's lead, or lead 1 without calls. A final `/8` makes it 8 leads instead.
+- Entering a calling replaces all the calls and the length, as one step for Undo. The title and pattern stay. A false calling is taken, and judged like any other.
+- It's refused if it can't be read, names a position that these bells haven't got, has a call that doesn't come up within 700 leads, or has a length that's over 700 or leaves a call out. A call that would be faded counts as left out. The text stays to be mended, until Escape, an edit, Undo, Redo, opening a piece or tracing another bell.
+
+**Writing**
+
+- The field has a word for each rung call, with `:2` or a length only where it's needed. If the words are one part repeated, it's written as `3(W H H H)`, with the shortest such part. Nothing else is shortened.
+- The field grows to fit, and scrolls once it has eight lines. During a drag it waits for the drop.
+- The call sheet gives the calling and its bell, each call's word, and a heading before each part.
+
 ## The rules
 
 1. Every row has each bell exactly once.
 2. No bell moves more than one place between rows.
 3. A piece is approved only if it returns to its opening order with no other row repeated.
+4. For any piece and any traced bell, typing the calling that the page wrote gives the same leads, rows and rung calls.
+5. A calling is taken whole, with every call at the position typed, or the piece doesn't change at all.
 
 Where the brief is silent, the page does this:
 
@@ -54,7 +91,7 @@ These hold for every pattern and every calling. The claims are in site/src/rules
 
 **Rows**
 
-- The three rules above. A piece that does come home with no other repeat is always approved, too (row.stet, ringing.stet).
+- The first three rules above. A piece that does come home with no other repeat is always approved, too (row.stet, ringing.stet).
 - Each row comes from the one before by just the swaps of its change. A call alters its own steps of its own lead, and every other step is plain (piece.stet, ringing.stet).
 - Every lead is rung. The last one stops at rounds if that comes up, and otherwise runs to its end (ringing.stet).
 - Two callings of a method have the same rows for as long as they have the same calls. Moving a call leaves every row before the two spots as it was (ringing.stet).
