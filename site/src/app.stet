@@ -5,6 +5,7 @@ import ./state/commands
 import ./state/editor
 import ./state/practice
 import ./state/speaker { Speaker, WebAudio }
+import ./views/calling_field { CallingField }
 import ./views/guide { Guide }
 import ./views/loop_bar { LoopBar }
 import ./views/masthead { Masthead }
@@ -30,6 +31,7 @@ view Page() {
       if practice.span is some(span) { <LoopBar span={span}/> }
       <Toolbar/>
       <Timeline/>
+      <CallingField/>
       <Transport/>
     </main>
     <SidePanel/>

@@ -14,6 +14,9 @@ data Run { index: Int, version: Call?, before: Piece }
 
 var run: Run? = none
 
+// Goes up with every edit, Undo, Redo and piece that's opened, in this tab or another.
+pub var revision = 0
+
 pub live piece = @store.value.open
 pub live others = @store.value.others
 pub live is_save_unreadable = @store.is_unreadable
@@ -77,12 +80,12 @@ pub fn go_forward() {
 }
 
 fn save(shelf: Shelf) {
-  (@trial, @run) = (none, none)
+  (@trial, @run, @revision) = (none, none, @revision + 1)
   if shelf != @store.value { @store.set(shelf) }
 }
 
 // After another tab has saved, Undo here would erase its work, and so would going on with a run.
 fn forget_history() {
-  (@trial, @run) = (none, none)
+  (@trial, @run, @revision) = (none, none, @revision + 1)
   @history.clear()
 }

@@ -1,5 +1,14 @@
 .field { position: relative; display: grid; grid-template-columns: minmax(0, 1fr) }
 input { min-width: 0; min-height: 1.6rem; padding: 0 0.35rem; font: 0.78rem var(--font-rows) }
+textarea {
+  field-sizing: content;
+  min-width: 0;
+  min-height: 0;
+  max-height: calc(8lh + 0.5rem + 2px);
+  padding: 0.25rem 0.5rem;
+  font: 0.85rem/1.4 var(--font-rows);
+  resize: none;
+}
 
 /* The reason floats, since pushing things down would move a button that's halfway through a click. */
 small {

@@ -1,0 +1,18 @@
+// The piece as it's called from the traced bell.
+import ../rules/composition { composition_of }
+import ../rules/shorthand { piece_typed, write_shorthand }
+import ./editor
+import ./player
+
+pub live composition = composition_of(editor.actual, player.bell)
+pub live calling = write_shorthand(@composition, editor.piece.method.bells)
+
+pub fn problem_with(text: Str) -> Text? {
+  _ = piece_typed(text, editor.piece, player.bell) catch mistake { return mistake.message }
+  none
+}
+
+pub fn enter(text: Str) {
+  piece = piece_typed(text, editor.piece, player.bell)
+  editor.change(it => it = copy piece)
+}
