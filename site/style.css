@@ -8,6 +8,7 @@
   --paper: light-dark(#f7f2e8, #161718);
   --belfry: #16233a;
   --brass: light-dark(#b07d1a, #e0b455);
+  --position: #fff0bd;
   --blue-line: light-dark(#2b7de9, #6db3ff);
 }
 

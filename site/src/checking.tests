@@ -14,7 +14,7 @@ fn opened() -> BrowserTab {
 test "an ending is shown while it's pointed at, and taken when it's pressed" {
   tab = opened()
   expect tab.texts(css("{first_ending} :is(.lead-in, .length, .calls)"))
-    == ["After lead 4, ring", "72 changes", "Plain", "Single"]
+    == ["After lead 4, ring", "72 changes", "Plain", "Single sH"]
   tab.hover(css(first_ending))
   expect calls(tab) == "BPBSPS" and verdict(tab) == "Approved"
   tab.hover(css("h1"))
@@ -23,6 +23,14 @@ test "an ending is shown while it's pointed at, and taken when it's pressed" {
   expect calls(tab) == "BPBSPS" and tab.is_visible("Ready to ring")
   tab.click("Undo")
   expect calls(tab) == "BPBSSP" and verdict(tab) == "Not approved"
+}
+
+test "an ending's positions are the traced bell's, and the timeline previews them" {
+  tab = opened()
+  tab.click("Trace bell 2")
+  expect tab.texts(css("{first_ending} .calls")) == ["Plain", "Single sB"]
+  tab.hover(css(first_ending))
+  expect tab.texts(css(".spot .position")) == ["I", "H", "sW", "sB"]
 }
 
 test "the endings follow the piece, and those of an earlier version aren't offered" {

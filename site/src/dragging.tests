@@ -25,6 +25,18 @@ test "the page shows what a drop would do, and the drop is one step to undo" {
   expect calls(tab) == "BPBSSP" and tab.is_disabled("Undo")
 }
 
+test "the calls' positions follow a drag, and the calling waits for the drop" {
+  tab = open_tab("/")
+  expect tab.texts(css(".spot")) == ["Bob W", "+", "Bob B", "Single sB", "Single sT", "+"]
+  carry(tab, "Row 12: Bob", "#lead-2")
+
+  // Leads 2 to 5 now end at 135642, 135426, 153264 and 135642.
+  expect tab.texts(css(".spot")) == ["+", "Bob F", "Bob H", "Single sW", "Single sF", "+"]
+  expect tab.value("Calling") == "W B sB sT /6"
+  tab.pointer_up()
+  expect tab.value("Calling") == "F H sW sF /6"
+}
+
 test "the bell's old path stays in view during a drag" {
   tab = open_tab("/")
   before = tab.attribute(css("#lead-3 .trace"), "d")

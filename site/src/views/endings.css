@@ -19,3 +19,4 @@ ul { display: grid; gap: 0.4rem; margin: 0; padding: 0; list-style: none }
 .calls { display: flex; flex-wrap: wrap; gap: 1px; border-radius: 0.7rem; overflow: hidden }
 .calls > span { padding: 0.1rem 0.5rem; background: var(--accent); font-size: 0.78rem }
 .calls > [data-call] { background: var(--call); color: white; font-weight: 600 }
+.position { color: var(--position) }

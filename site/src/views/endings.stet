@@ -2,8 +2,10 @@
 import worker
 import ../rules/endings { Ending, suggest_endings }
 import ../rules/piece { Piece }
+import ../rules/words { words_of }
 import ../state/carrying
 import ../state/editor
+import ../state/player
 import ../state/viewport
 
 pub view Endings() {
@@ -36,6 +38,8 @@ pub view Endings() {
 }
 
 view Suggestion(ending: Ending) {
+  live words = words_of(ending.piece, player.bell)
+
   fn adopt() {
     (piece, last_row) = (copy ending.piece, ending.changes)
     editor.change(it => it = copy piece)
@@ -57,7 +61,12 @@ view Suggestion(ending: Ending) {
         <span class="calls">
           for spot in ending.piece.spots_in(lead) key spot.point {
             call = ending.piece.call_at(spot)
-            <span data-call={call}>{call?.label else "Plain"}</span>
+            <span data-call={call}>
+              {call?.label else "Plain"}
+              if @words.get(spot) is some(word) {
+                " " <b class="position">{word.position.text(ending.piece.method.bells)}</b>
+              }
+            </span>
           }
           if ending.piece.method.points.is_empty() { <span>"Plain"</span> }
         </span>

@@ -1,6 +1,8 @@
 .spot {
-  display: grid;
-  place-items: center;
+  display: flex;
+  flex-wrap: wrap;
+  place-content: center;
+  gap: 0 0.3em;
   flex: 1 0 3rem;
   max-width: 5rem;
   height: 2rem;
@@ -9,6 +11,7 @@
   border-radius: 1rem;
   color: var(--muted-foreground);
   font-size: 0.85rem;
+  line-height: 1;
   transition: background 0.15s, opacity 0.15s;
 }
 .spot:hover { border-color: var(--foreground) }
@@ -23,4 +26,5 @@
 }
 .spot.open:not([data-call]) { border-color: var(--blue-line); background: var(--selected) }
 .spot.aimed { outline: 3px solid var(--blue-line); outline-offset: 1px }
+.position { color: var(--position) }
 .unrung { opacity: 0.4 }

@@ -2,20 +2,28 @@
 import ../rules/piece { Spot }
 import ../state/carrying { Held, spot_id }
 import ../state/editor
+import ../state/positions
 
 pub view SpotButton(spot: Spot) {
   live piece = editor.shown.piece
   live call = @piece.call_at(spot)
   live row = @piece.first_row_of(spot)
+  live is_unrung = @piece.takes_effect_at(spot) > editor.shown.changes()
+  live position = if @is_unrung {
+    none
+  } else {
+    positions.shown_words.get(spot)?.position.text(@piece.method.bells)
+  }
 
   <button
     id={spot_id(spot)}
     class="plain spot"
-    class.unrung={@piece.takes_effect_at(spot) > editor.shown.changes()}
+    class.unrung={@is_unrung}
     class.open={carrying.can_land_on(spot)}
     class.aimed={carrying.target == :spot(spot)}
     data-call={@call}
     aria-label="Row {@row}: {@call?.label else "no call"}"
+    aria-description={@position.map(name => "Position {name}")}
     on.pointerdown={
       if @call is some(call) {
         carrying.drag.begin(Held { call, from: spot }, event.handle, on_handle: true)
@@ -25,6 +33,7 @@ pub view SpotButton(spot: Spot) {
     on.keydown={press(spot, event)}
   >
     if @call is some(made) { {made.label} } else { "+" }
+    if @position is some(name) { " " <b class="position">{name}</b> }
   </button>
 }
 
