@@ -34,6 +34,14 @@ test "the gold line runs through the treble, and a rule shows where each call ta
     == ["bob", "", "single"]
 }
 
+test "a laptop has room for a whole lead of the first piece, with the calling under it" {
+  tab = open_tab("/")
+  tab.resize(1280, 720)
+  expect tab.bounding_box(css("#leads")).height <= tab.bounding_box(css("#timeline")).height
+  play = tab.bounding_box("Play")
+  expect play.y + play.height <= 720.0
+}
+
 test "the page fits a phone, even on twelve bells" {
   tab = open_tab("/")
   tab.resize(375, 740)

@@ -3,7 +3,6 @@ import ./library { called, courses, examples, first_piece }
 import ./piece { Spot }
 import ./ringing { ring }
 import ./sketches { Sketch, every_spot, largest_piece }
-import ./written { write }
 
 fn shown(piece: Piece, bell: Int) -> Text {
   write_shorthand(composition_of(ring(piece), bell), piece.method.bells)

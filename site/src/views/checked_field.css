@@ -23,3 +23,4 @@ small {
   color: var(--destructive-foreground);
   pointer-events: none;
 }
+textarea + small { max-width: 100%; overflow-wrap: anywhere }

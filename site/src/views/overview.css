@@ -10,6 +10,10 @@
   background: var(--belfry);
 }
 
+@media (min-width: 62rem) {
+  .overview { height: 5.75rem }
+}
+
 svg { display: block; width: 100%; height: 100%; overflow: visible; cursor: pointer }
 path, line {
   fill: none;
