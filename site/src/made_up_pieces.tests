@@ -6,6 +6,7 @@ import ./rules/link
 import ./rules/piece { Piece }
 import ./rules/ringing { ring }
 import ./rules/sketches { every_spot, scrambled_piece }
+import ./rules/words { words_of }
 import ./rules/written { write }
 
 with test_tabs
@@ -49,6 +50,9 @@ test "the printed sheet has every cue, for whichever bell is traced" {
   tab.click("Trace bell 3")
   tab.set_printing(true)
   cues = calling_of(ring(piece), 3)
-  expect tab.texts(css("tbody tr"))
-    == cues.map(it => "{it.lead} {it.call} {it.cue_number} {it.cue_row} {it.new_row} {it.place}")
+  words = words_of(piece, 3).values().map(word => word.text(piece.method.bells))
+  expect tab.texts(css("tbody tr:not(.part)")) == List.filled_by(cues.size, index => {
+    it = cues[index]
+    "{it.lead} {it.call} {words[index]} {it.cue_number} {it.cue_row} {it.new_row} {it.place}"
+  })
 }

@@ -9,17 +9,46 @@ test "the sheet lists each call, when to say it and what it brings up" {
   expect tab.texts(css("#summary")) == ["Plain Bob Minor, on 6 bells. 72 changes."]
   expect tab.texts(css("#standing")) == ["Not approved: 12 rows repeat, and it doesn't come home."]
   expect tab.count(css("#finish")) == 0
+  expect tab.texts(css("#calling")) == ["Calling from bell 6: W B sB sT /6"]
   tab.press_in("Row 60: Single", "right")
   tab.click("Trace bell 2")
+  expect tab.texts(css("#calling")) == ["Calling from bell 2: I H sW sB"]
   expect tab.texts(css("tbody tr")) == [
-    "1 Bob 10 315264 123564 2",
-    "3 Bob 34 614352 136452 6",
-    "4 Single 46 615324 163524 5",
-    "6 Single 70 214356 123456 2",
+    "1 Bob I 10 315264 123564 2",
+    "3 Bob H 34 614352 136452 6",
+    "4 Single sW 46 615324 163524 5",
+    "6 Single sB 70 214356 123456 2",
   ]
   expect tab.texts(css("#standing")) == ["Approved: it comes home, and no row repeats."]
   expect tab.texts(css("#finish")) == ["Call “That's all” as the bells come home, at row 72."]
   expect tab.texts(css("dd")) == ["x16x16x16x16x16x12", "14 at change 12", "1234 at change 12"]
+}
+
+test "a calling in parts has a heading before each, for as long as it's in parts" {
+  tab = open_tab("/")
+  open_piece(tab, "New, in a method", "Plain Bob Major")
+  tab.click("Call sheet")
+  enter(tab, "Calling", "3(W 3H)")
+  expect tab.texts(css("#calling")) == ["Calling from bell 8: 3(W H H H)"]
+  expect tab.texts(css("thead th"))[2] == "Position"
+  lines = css(".part, tbody td:is(:first-child, :nth-child(3))")
+  expect tab.texts(lines).join(" ")
+    == "Part 1 1 W 7 H 14 H 21 H Part 2 22 W 28 H 35 H 42 H Part 3 43 W 49 H 56 H 63 H"
+  enter(tab, "Calling", "W sH:2")
+  expect tab.texts(lines).join(" ") == "1 W 14 sH:2"
+  tab.click("Undo")
+  expect tab.count(css(".part")) == 3
+  tab.click("Undo")
+  expect tab.is_visible("There are no calls in this piece.")
+}
+
+test "a position is where the bell would have been, if the bells stop partway through the call" {
+  tab = open_tab("/")
+  open_piece(tab, "New, in a method", "Grandsire Doubles")
+  enter(tab, "Calling", "B sH sB sF")
+  tab.click("Call sheet")
+  expect tab.texts(css("#spot-4-1, tbody tr:last-child"))
+    == ["Single sF", "4 Single sF 37 23145 12345 5"]
 }
 
 test "a sheet isn't approved if either condition fails alone" {
@@ -41,6 +70,8 @@ test "a piece with no calls says so" {
   tab.click("Clear calls")
   tab.click("Call sheet")
   expect tab.is_visible("There are no calls in this piece.")
+  enter(tab, "Leads", "5")
+  expect tab.texts(css("#calling")) == ["Calling from bell 6: no calls"]
 }
 
 test "a call that would come after the bells have stopped is faded, and isn't printed" {

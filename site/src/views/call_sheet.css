@@ -2,6 +2,11 @@ header { display: flex; align-items: center; justify-content: space-between; gap
 h3 { overflow-wrap: anywhere }
 strong { font-size: 0.85rem; color: var(--destructive) }
 strong.approved { color: var(--success) }
+#calling b { font-family: var(--font-rows); color: var(--foreground) }
+
+.part { break-after: avoid }
+.part th { position: static }
+h4 { margin: 0; font: italic 700 1.15em var(--font-heading); color: var(--foreground) }
 
 .figures { font-family: var(--font-rows); white-space: nowrap }
 .figures small { color: var(--muted-foreground) }

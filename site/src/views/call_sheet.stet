@@ -8,6 +8,7 @@ import ../rules/notation { write_places }
 import ../rules/ringing { Ringing }
 import ../state/editor
 import ../state/player
+import ../state/positions
 
 pub view CallSheet() {
   live ringing = editor.actual
@@ -23,6 +24,10 @@ pub view CallSheet() {
       "{@ringing.changes().with_noun("change", "changes")}."
     </p>
     <strong id="standing" class.approved={@ringing.is_approved()}>{standing(@ringing)}</strong>
+    <p id="calling">
+      "Calling from bell {player.bell}: "
+      if positions.calling.is_empty() { "no calls" } else { <b>{positions.calling}</b> }
+    </p>
     <Cues ringing={@ringing}/>
     if @ringing.comes_home() {
       <p id="finish">"Call “That's all” as the bells come home, at row {@ringing.changes()}."</p>
@@ -41,9 +46,13 @@ pub view CallSheet() {
 
 view Cues(ringing: Ringing) {
   live cues = calling_of(ringing, player.bell)
+  live words = positions.composition.words
+  live parts = positions.composition.parts()
+  live part_size = @words.size / @parts
   live columns = [
     data_table.column("lead", "Lead", sortable: false),
     data_table.column("call", "Call", sortable: false),
+    data_table.column("position", "Position", sortable: false, has_data: false),
     data_table.column("cue_row", "Say it in row", sortable: false),
     data_table.column("new_row", "Brings up", sortable: false),
     data_table.column("place", "Bell {player.bell}'s place", sortable: false),
@@ -61,7 +70,20 @@ view Cues(ringing: Ringing) {
     view body() {
       for index in 0..@cues.size {
         row = @table.row_at(index) else continue
-        <data_table.TableRow table={@table} index={index} row={row} cell={Cell}/>
+        if @parts > 1 and index % @part_size == 0 {
+          <tr class="part">
+            <th colspan={@columns.size}><h4>"Part {index / @part_size + 1}"</h4></th>
+          </tr>
+        }
+        <data_table.TableRow table={@table} index={index} row={row}>
+          view cell(cue, field) {
+            if field == "position" {
+              <b>{@words[index].text(ringing.piece.method.bells)}</b>
+            } else {
+              <Cell cue={cue} field={field}/>
+            }
+          }
+        </data_table.TableRow>
       }
     }
   </data_table.Table>
