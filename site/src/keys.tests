@@ -46,6 +46,9 @@ test "the guide opens and closes" {
   tab = open_tab("/")
   tab.click("Read the guide")
   expect tab.is_visible("How it works")
+  expect tab.is_visible(
+    "Some methods name their positions differently, so numbers are the safe way."
+  )
   tab.click("Close")
   expect not tab.is_visible("How it works")
   tab.press("?")

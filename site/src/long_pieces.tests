@@ -4,7 +4,7 @@ import test_tabs { BrowserTab, becomes_true, css, open_blank_tab, open_tab, wait
 import ./helpers { enter, open_piece, verdict }
 import ./rules/library { called, plain_courses }
 import ./rules/shelf { Shelf }
-import ./rules/written { Written }
+import ./rules/written { Written, write }
 
 with test_tabs
 
@@ -63,4 +63,64 @@ test "a peal of Little Bob opens from a link, and can be taken on to 700 leads a
   enter(tab, "Leads", "701")
   expect tab.is_visible("Leads has to be a number from 1 to 700.") and tab.value("Leads") == "700"
   expect tab.is_disabled("Add a lead")
+}
+
+const peal_calling = "5(H s9 9 sV V sB B sT F s8 8 sH)"
+
+// All six columns are within the sheet, and the widest things in them are within their cells.
+fn expect_sheet_to_fit(tab: BrowserTab) {
+  (sheet, line) = (tab.bounding_box(css(".call-sheet")), "tbody tr:last-child")
+  expect not tab.overflows_horizontally(css("html"))
+  expect not tab.overflows_horizontally(css(".side-panel"))
+  for column in 1..=6 {
+    cell = tab.bounding_box(css("{line} td:nth-child({column})"))
+    expect sheet.x - 0.5 <= cell.x and cell.x + cell.width <= sheet.x + sheet.width + 0.5
+    expect not tab.overflows_horizontally(css("{line} td:nth-child({column})"))
+    expect not tab.overflows_horizontally(css("thead th:nth-child({column})"))
+  }
+}
+
+test "a peal of Little Bob can be typed, and all of its calling and its sheet can be read" {
+  set_time_limit(120s)
+  tab = open_tab("/")
+  tab.resize(1400, 900)
+  open_piece(tab, "New, in a method", "Little Bob Maximus")
+  enter(tab, "Calling", peal_calling)
+  saved = json.decode<Shelf>(tab.stored(:local, "pieces") else "").open
+  expect write(saved).calls == ("P".repeat(10) + "B" + "P".repeat(9) + "S").repeat(30)
+  if each(false, true) { tab.reload() }
+  tab.click("Call sheet")
+  expect tab.texts(css("#length")) == ["5,040 changes in 630 leads"] and verdict(tab) == "Approved"
+  expect tab.value("Calling") == peal_calling and not tab.overflows_horizontally("Calling")
+  expect tab.texts(css("#calling b")) == [peal_calling]
+  expect_sheet_to_fit(tab)
+}
+
+test "the sheet's widest lines fit a small phone, a laptop, and paper from A5 up" {
+  set_time_limit(240s)
+  tab = open_tab("/")
+  (method, calling) = each(
+    ("Little Bob Maximus", "sW:60"),
+    ("Yorkshire Surprise Major", "sW:100"),
+    ("Stedman Doubles", "sH:280"),
+  )
+  open_piece(tab, "New, in a method", method)
+  tab.click("Call sheet")
+  enter(tab, "Calling", calling)
+  for (width, is_printing) in [(320, false), (1000, false), (480, true), (680, true)] {
+    tab.resize(width, 800)
+    tab.set_printing(is_printing)
+    expect_sheet_to_fit(tab)
+  }
+}
+
+test "a long calling is shown in full, and wraps" {
+  set_time_limit(120s)
+  tab = open_tab("/")
+  one_line = tab.bounding_box("Calling").height
+  tab.click("Trace bell 1")
+  enter(tab, "Calling", "s1 299(1) /400")
+  expect tab.value("Calling") == "s1{" 1".repeat(299)} /400"
+  expect tab.bounding_box("Calling").height > 3.0 * one_line
+  expect not tab.overflows_horizontally("Calling")
 }

@@ -14,7 +14,7 @@ pub view CallSheet() {
   live ringing = editor.actual
   live method = @ringing.piece.method
 
-  <section class="call-sheet" aria-label="Call sheet">
+  <section class="call-sheet" aria-label="Call sheet" style.--bells="{@method.bells}">
     <header>
       <h3>{@ringing.piece.name()}</h3>
       <button class="small" on.click={Window.print()}><Icon name={icons.printer}/>"Print"</button>

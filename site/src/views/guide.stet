@@ -1,6 +1,7 @@
 // Explains change ringing and the page to someone who's new to either.
 import widgets/dialog
 import widgets/shortcuts
+import ../rules/piece { most_leads }
 import ../state/commands
 
 pub view Introduction() {
@@ -45,7 +46,48 @@ pub view Guide() {
         "Press a bell to trace it, and a row to go there. Shift-click another row to loop between the two. On an odd number of bells, you'll hear one more keeping the beat at the back."
       </dd>
     </dl>
+    <Callings/>
+    <h3>"Keys"</h3>
     <shortcuts.Sheet commands={commands.commands}/>
     <footer><button class="primary" on.click={commands.show_guide(false)}>"Close"</button></footer>
   </dialog.Dialog>
+}
+
+view Callings() {
+  <h3>"Calling by position"</h3>
+  <dl class="terms">
+    <dt>"Position"</dt>
+    <dd>
+      "The traced bell's place in the row that ends a call's point, even if the bells stop sooner. "
+      "Each call that's rung shows it, on the timeline and in the endings."
+    </dd>
+    <dt>"Names"</dt>
+    <dd>
+      "H is last, W last but one (on six bells or more), and M last but two (on seven or more). "
+      "For a bob, I is 2nd and B 3rd. For a single, B is 2nd and T 3rd. F is 4th and V 5th. "
+      "A single has s in front, as in sH, and a place's number will always do, as in s7. "
+      <strong>"Some methods name their positions differently, so numbers are the safe way."</strong>
+    </dd>
+    <dt>"Typing"</dt>
+    <dd>
+      "Type the calls under Calling, with spaces or commas between, in any capitals. Each goes to "
+      "the next point where it would have that position, and H:2 takes the second. A number straight "
+      "before a letter or a bracket repeats it, so “Wrong and three Homes, three times” is "
+      <code>"3(W 3H)"</code>
+      ". Brackets may nest. Enter replaces all the calls and the length, and Undo puts them back. "
+      "If a calling can't be taken whole, you're told why, and nothing changes."
+    </dd>
+    <dt>"Length"</dt>
+    <dd>
+      "The piece runs on from the last call until rounds comes up. If that won't be within "
+      "{most_leads} leads, it ends with the last call's lead. A final /8 makes it 8 leads instead."
+    </dd>
+    <dt>"Reading"</dt>
+    <dd>
+      "The field and the call sheet give any piece's calling, from the bell that you're tracing, "
+      "without its faded calls. One part that's repeated is written as "
+      <code>"3(W H H H)"</code>
+      ", and the sheet has a heading for each part."
+    </dd>
+  </dl>
 }
