@@ -46,7 +46,7 @@ pub view CallSheet() {
 
 view Cues(ringing: Ringing) {
   live cues = calling_of(ringing, player.bell)
-  live words = positions.composition.words
+  live words = positions.composition.words.map(word => word.text(ringing.piece.method.bells))
   live parts = positions.composition.parts()
   live part_size = @words.size / @parts
   live columns = [
@@ -77,26 +77,21 @@ view Cues(ringing: Ringing) {
         }
         <data_table.TableRow table={@table} index={index} row={row}>
           view cell(cue, field) {
-            if field == "position" {
-              <b>{@words[index].text(ringing.piece.method.bells)}</b>
-            } else {
-              <Cell cue={cue} field={field}/>
+            match field {
+              "lead" => "{cue.lead}"
+              "call" => <b>{cue.call}</b>
+              "position" => <b>{@words[index]}</b>
+              "cue_row" => <span class="figures">
+                <small>"{cue.cue_number} "</small>{cue.cue_row}
+              </span>
+              "new_row" => <span class="figures">{cue.new_row}</span>
+              else => "{cue.place}"
             }
           }
         </data_table.TableRow>
       }
     }
   </data_table.Table>
-}
-
-view Cell(cue: Cue, field: Text) {
-  match field {
-    "lead" => "{cue.lead}"
-    "call" => <b>{cue.call}</b>
-    "cue_row" => <span class="figures"><small>"{cue.cue_number} "</small>{cue.cue_row}</span>
-    "new_row" => <span class="figures">{cue.new_row}</span>
-    else => "{cue.place}"
-  }
 }
 
 // A sheet goes where the page doesn't, so it has to say for itself whether it can be trusted.
