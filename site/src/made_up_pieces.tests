@@ -1,6 +1,6 @@
 // No claim says what a view draws, so these read the page back against the proved rules.
 import test_tabs { BrowserTab, css, open_tab }
-import ./helpers { calls, verdict }
+import ./helpers { calls, enter, verdict }
 import ./rules/calling { calling_of }
 import ./rules/link
 import ./rules/piece { Piece }
@@ -55,4 +55,15 @@ test "the printed sheet has every cue, for whichever bell is traced" {
     it = cues[index]
     "{it.lead} {it.call} {words[index]} {it.cue_number} {it.cue_row} {it.new_row} {it.place}"
   })
+}
+
+test "typing the calling that the page wrote brings back the rows and the rung calls" {
+  set_time_limit(120s)
+  tab = opened(scrambled_piece(each(0..9)))
+  tab.click("Trace bell 3")
+  drawn = css(".line .bells, .spot:not(.unrung)")
+  (calling, before) = (tab.value("Calling"), tab.texts(drawn))
+  enter(tab, "Calling", "/1")
+  enter(tab, "Calling", calling)
+  expect tab.texts(drawn) == before and tab.value("Calling") == calling
 }

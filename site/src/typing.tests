@@ -101,6 +101,19 @@ test "a calling that's refused stays to be mended, and changes nothing" {
   expect tab.value("Leads") == "700" and refusal(tab) == ""
 }
 
+test "the page copes with numbers of any size, and brackets of any depth" {
+  tab = open_tab("/")
+  huge = "9".repeat(40)
+  for text in ["{huge}H", "9(".repeat(200) + "H" + ")".repeat(200), "140H H:{huge}"] {
+    enter(tab, "Calling", text)
+    expect refusal(tab) == "Call 141 doesn't come up within 700 leads."
+    tab.press("escape")
+  }
+
+  enter(tab, "Calling", "/{huge}")
+  expect refusal(tab) == "A length is from 1 to 700 leads."
+}
+
 test "a calling is from the bell that's traced" {
   tab = in_method("Plain Bob Doubles")
   for (bell, leads) in [(5, [4, 8, 12]), (2, [2, 6, 10])] {
