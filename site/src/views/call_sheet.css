@@ -21,10 +21,8 @@ dd { margin: 0; font-family: var(--font-rows); overflow-wrap: anywhere }
 /* A line is two rows of figures and about 16em of other things, so the type shrinks until that fits. */
 @media screen {
   .call-sheet { --row-background: var(--card); container-type: inline-size }
-  .call-sheet :global(:is(th, td)) {
-    padding-inline: 0.25em;
-    font-size: min(0.8rem, 100cqw / (16 + 1.2 * var(--bells)));
-  }
+  .call-sheet :global(table) { font-size: min(0.8rem, 100cqw / (16 + 1.2 * var(--bells))) }
+  .call-sheet :global(:is(th, td)) { padding-inline: 0.25em; font-size: inherit }
   .figures small { display: block; font-size: inherit }
 }
 
