@@ -11,7 +11,7 @@ pub data Cue { lead: Int, call: Text, cue_number: Int, cue_row: Text, new_row: T
 pub Cue is fields.Fields
 
 // There's a call at the spot, and it alters a row before the bells stop.
-spec fn is_rung(ringing: Ringing, spot: Spot) -> Bool {
+pub spec fn is_rung(ringing: Ringing, spot: Spot) -> Bool {
   any row in 0..ringing.rows.size { ringing.piece.alters_row(spot, row) }
 }
 

@@ -1,15 +1,30 @@
 // A composition is a piece as a conductor would publish it: its calls by position, and its length.
+import ./calling { is_rung }
 import ./method { Method }
 import ./notation { Mistake }
-import ./piece { LeadCount, Piece, most_leads }
-import ./ringing { Ringing, ring }
+import ./piece { LeadCount, Piece, Spot, most_leads }
+import ./ringing { Ringing, ring, rows_agree_until }
 import ./row { Row }
+import ./wording {
+  are_words_of, most_turns, same_words_same_calls, typing_finds_the_calls, typing_keeps_the_words,
+}
 import ./words { Word, piece_called, words_of }
 
 // Without `leads`, the piece has its natural length.
 pub data Composition { words: List<Word>, leads: LeadCount? = none }
 
+// It has the words of the calls that are rung, and the length just if they'd give another.
+spec fn Composition.is_calling_of(self, ringing: Ringing, bell: Int) -> Bool {
+  piece = ringing.piece
+  are_words_of(@words, as_rung(ringing), bell)
+    and if piece_called(piece.title, piece.method, @words, bell) returns shortest {
+      if natural_length(shortest) == piece.leads { @leads is none } else { @leads == piece.leads }
+    }
+}
+
 pub fn composition_of(ringing: Ringing, bell: Int) -> Composition {
+  claim result.is_calling_of(ringing, bell)
+
   piece = ringing.piece
   words = words_of(as_rung(ringing), bell).values()
   shortest = piece_called(piece.title, piece.method, words, bell) catch _ {
@@ -24,9 +39,29 @@ pub fn composition_of(ringing: Ringing, bell: Int) -> Composition {
 
 // The piece without its faded calls.
 fn as_rung(ringing: Ringing) -> Piece {
+  spec whole = ringing.piece
+  claim result.title == whole.title
+    and result.method == whole.method
+    and result.leads == whole.leads
+  claim every spot: Spot {
+    result.call_at(spot) == if is_rung(ringing, spot) { whole.call_at(spot) } else { none }
+  }
+
   var piece = copy ringing.piece
-  for spot in piece.spots_in(piece.leads - 1) {
+  for point, spot in piece.spots_in(piece.leads - 1) {
+    invariant every other: Spot {
+      is_faded =
+        other.lead == whole.leads - 1 and other.point < point and not is_rung(ringing, other)
+      piece.call_at(other) == if is_faded { none } else { whole.call_at(other) }
+    }
+
     if ringing.piece.takes_effect_at(spot) > ringing.changes() { piece.clear(spot) }
+  }
+
+  // Only the last lead can have a faded call.
+  prove every spot, _ in whole.calls {
+    spot.lead == whole.leads - 1
+      or (whole.takes_effect_at(spot) < ringing.rows.size and is_rung(ringing, spot))
   }
 
   piece
@@ -34,6 +69,15 @@ fn as_rung(ringing: Ringing) -> Piece {
 
 // Fails unless every call comes up and is rung.
 pub fn Composition.piece(self, title: Str, method: Method, bell: Int) -> Piece {
+  claim if succeeds { result.title == title and result.method == method }
+  claim if succeeds and @leads is some(wanted) { result.leads == wanted }
+
+  // A calling is taken whole: each word has its call, there's no other, and none is faded.
+  claim if succeeds { are_words_of(@words, result, bell) }
+  claim if succeeds {
+    every spot, _ in result.calls { is_rung(ring(result), spot) }
+  }
+
   var piece = piece_called(title, method, @words, bell)
   leads = @leads else natural_length(piece)
   if leads < piece.leads {
@@ -43,6 +87,7 @@ pub fn Composition.piece(self, title: Str, method: Method, bell: Int) -> Piece {
   }
 
   piece.set_leads(leads)
+  proof typing_keeps_the_words(most_turns(method), @words, piece, bell)
   ringing = ring(piece)
   rung = as_rung(ringing)
   if rung != piece {
@@ -76,4 +121,58 @@ pub fn Composition.parts(self) -> Int {
   }
 
   1
+}
+
+// Typing the calling that the page wrote is never refused, and gives the same leads, rows and rung
+// calls.
+pub proof fn a_calling_types_back(written: Composition, ringing: Ringing, bell: Int) {
+  spec rung = as_rung(ringing)
+  spec title = ringing.piece.title
+  spec method = ringing.piece.method
+
+  require 1 <= bell <= method.bells and written.is_calling_of(ringing, bell)
+
+  claim not (written.piece(title, method, bell) fails)
+  claim if written.piece(title, method, bell) returns piece {
+    piece == rung and ring(piece).rows == ringing.rows
+  }
+
+  typing_finds_the_calls(most_turns(method), written.words, rung, bell)
+  typing_keeps_the_words(most_turns(method), written.words, rung, bell)
+  if piece_called(title, method, written.words, bell) returns shortest {
+    same_words_same_calls(written.words, shortest, rung, bell)
+    prove shortest.leads <= rung.leads
+    spec typed = lengthened(shortest, rung.leads)
+    prove every spot: Spot { typed.call_at(spot) == shortest.call_at(spot) }
+    prove every spot: Spot { typed.call_at(spot) == rung.call_at(spot) }
+    prove typed == rung
+    faded_calls_change_nothing(ringing, ring(typed))
+    prove as_rung(ring(typed)) == typed
+  }
+}
+
+fn lengthened(take piece: Piece, leads: LeadCount) -> Piece {
+  claim if leads >= old piece.leads { result.calls == old piece.calls }
+
+  piece.set_leads(leads)
+  piece
+}
+
+proof fn faded_calls_change_nothing(ringing: Ringing, again: Ringing) {
+  require again.piece == as_rung(ringing)
+  claim again.rows == ringing.rows
+  claim as_rung(again) == again.piece
+
+  faded_calls_change_no_row(ringing, again, min(ringing.changes(), again.changes()))
+}
+
+proof fn faded_calls_change_no_row(ringing: Ringing, again: Ringing, last: Size) {
+  require again.piece == as_rung(ringing) and last < ringing.rows.size and last < again.rows.size
+  claim every row in 0..=last { again.rows[row] == ringing.rows[row] }
+
+  if last > 0 {
+    faded_calls_change_no_row(ringing, again, last - 1)
+    prove again.piece.change_at(last - 1) == ringing.piece.change_at(last - 1)
+    prove again.rows[last].bells == ringing.rows[last].bells
+  }
 }

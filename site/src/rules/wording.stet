@@ -153,6 +153,18 @@ pub proof fn typing_finds_the_calls(end: Int, words: [Word], piece: Piece, bell:
   }
 }
 
+// So two pieces of a method that have the same words have the same calls.
+pub proof fn same_words_same_calls(words: [Word], a: Piece, b: Piece, bell: Int) {
+  require a.method == b.method and are_words_of(words, a, bell) and are_words_of(words, b, bell)
+  claim a.calls == b.calls
+
+  typing_finds_the_calls(most_turns(a.method), words, a, bell)
+  typing_finds_the_calls(most_turns(a.method), words, b, bell)
+  prove every spot: Spot { a.call_at(spot) == b.call_at(spot) } by {
+    prove call_in(a, turn_of(a.method, spot)) == call_in(b, turn_of(a.method, spot))
+  }
+}
+
 proof fn next_word_is_never_overdue(turn: Int, words: [Word], piece: Piece, bell: Int) {
   require 0 <= turn <= most_turns(piece.method) and are_words_of(words, piece, bell)
   claim if words.get(calls_before(piece, turn)) is some(next) {
