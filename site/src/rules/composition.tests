@@ -1,6 +1,7 @@
 import ./library { called, first_piece }
 import ./method { Call }
 import ./position { Position }
+import ./sketches { Sketch }
 import ./written { write }
 
 // A call that leaves the bell in this place, counted from 1.
@@ -50,6 +51,28 @@ test "a length is given only where it's needed" {
   expect composition_of(ring(first_piece()), 6).leads == 6
   expect composition_of(ring(called("Plain Bob Minor", each("BPBSPS", "B", "PPPPP"))), 6).leads
     is none
+}
+
+test "a length is left out just if ringing on from the last call gives the same" (sketch: Sketch) {
+  ringing = ring(sketch.small_piece())
+  var longest = as_rung(ringing)
+  longest.set_leads(700)
+  on_and_on = ring(longest)
+  last_call = longest.calls.keys().map(spot => spot.lead).max() else 0
+  home = List.filled_by(700, lead => lead)[last_call..].first_where(lead => {
+    span = on_and_on.span_of(lead)
+    on_and_on.rows[span.first + 1..span.last + 1].has(ringing.rows[0])
+  })
+
+  natural = (home else last_call) + 1
+  composition = composition_of(ringing, 4)
+  expect (composition.leads is none) == (ringing.piece.leads == natural)
+  typed = Composition { ..composition, leads: none }.piece("", longest.method, 4) catch mistake {
+    expect home == last_call and mistake.message.starts_with("The bells come home")
+    return
+  }
+
+  expect typed.leads == natural
 }
 
 test "the parts are as many as can be, and whole" (part: List<Bool>, times: u8, extra: Bool?) {
