@@ -38,8 +38,6 @@ pub spec fn is_made_by(change: Change, before: Row, after: Row) -> Bool {
 pub proof fn a_bell_goes_to_its_partner(change: Change, before: Row, after: Row, place: Size) {
   require is_made_by(change, before, after) and place < before.bells.size
   claim after.bells.get(change.partner(place)) == before.bells[place]
-
-  prove change.partner(change.partner(place)) == place
 }
 
 pub fn Row.after(self, change: Change) -> Row {

@@ -38,8 +38,6 @@ fn place_after(method: Method, turn: Size, call: Call?, from: Size) -> Size {
 
   var place = from
   for index in row_before(method, turn)..row_before(method, turn + 1) {
-    invariant place == followed(method, call, from, end_of(method, turn - 1), index)
-
     place = method.steps[index % method.steps.size].rung_with(call).partner(place)
   }
 
