@@ -51,7 +51,7 @@ A single has `s` in front, as in `sH` or `s7`. Any name that fits is read, and s
 
 - The field has a word for each rung call, with `:2` or a length only where it's needed. If the words are one part repeated, it's written as `3(W H H H)`, with the shortest such part. Nothing else is shortened.
 - The field grows to fit, and scrolls once it has eight lines. During a drag it waits for the drop.
-- The call sheet gives the calling and its bell, each call's word, and a heading before each part.
+- The call sheet gives the calling and its bell, each call's word, and a heading before each part. Its type shrinks if that's needed for every column to fit. If the bells stop partway through a call's point, “Brings up” and the bell's place are for the last row that's rung, so the place can differ from the position.
 
 ## The rules
 
@@ -105,9 +105,18 @@ These hold for every pattern and every calling. The claims are in site/src/rules
 - Editing, adding or removing one change leaves the others as they were, and editing what one call rings leaves the plain lead and the other call alone. Replacing the whole lead and reading what's typed are only tested (reshaping.stet).
 - On another number of bells, every swap that fits is kept, and each new bell follows the rule above. Adding bells loses no call, and taking them away again gives back the piece (reshaping.stet, piece.stet).
 
+**Callings by position**
+
+These are about a calling's words and length. Reading and writing them as text is only tested, and that includes the names, repeats, parts and messages.
+
+- The calling that's written has a word for each rung call, in order, and no other. Each has its call, its position, and which such point it is since the previous call (words.stet, composition.stet).
+- A position is the traced bell's place in the row that ends the call's point. If the bells stop before that row, it's only tested (wording.stet).
+- A calling that's taken gives a piece with just those words, with none of its calls faded. It has the same title and method, and the length that was typed, if one was. That the page changes nothing after a refusal is only tested (composition.stet).
+- For any piece and bell, the calling that's written is never refused, and gives the same leads, rows and rung calls. It has a length just when leaving that out would give another. Which length a calling gets without one is only tested (composition.stet).
+
 **The call sheet**
 
-- It lists each call that's rung once, in order, and no other. Each has its lead, its name, the row to say it in, the row that it brings up and the traced bell's place there. The heading, and the shouts during playback, are only tested (calling.stet).
+- It lists each call that's rung once, in order, and no other. Each has its lead, its name, the row to say it in, the row that it brings up and the traced bell's place there. The headings, putting each word on its own call's line, and the shouts during playback, are only tested (calling.stet).
 
 **Endings**
 
@@ -128,6 +137,8 @@ All the rest, including everything that the page draws, plays, saves and prints.
 
 - The rules' tests compare with well-known lead ends, plain courses and extents. They compare the shortest ending with a brute-force search, in two methods and in short made-up patterns. They check how many leads it keeps on random true callings of up to 700 leads.
 - Thousands of drawn patterns and callings go through a link and a saved shelf, and are edited and shouted. The largest possible piece is linked, edited and listed, and a link from the first version is opened.
+- The callings of drawn pieces, of the library from every bell, and of the largest piece are written as text and typed back. Positions and lengths are compared with slow versions that ring whole rows. Each refusal is tried, and so are 40-digit numbers and brackets 20,000 deep.
+- The call sheet is measured on up to twelve bells, on screens from 320 pixels wide, and with its print styles at the widths of A5 and A4.
 - Runs of presses are made on the page in drawn patterns. Each press is compared with typing its result, and so is the number of calls that it says were dropped. Each way of ending a run is tried.
 - The page tests drag by mouse and finger, interrupt drags, read back the rows, lines and call sheet, check that the playhead stays in view, and check the order, pitch and timing of the blows, with each gap in a loop. Nine made-up pieces, one for each number of bells, are also opened, saved, passed on and printed.
 
@@ -143,4 +154,5 @@ It uses Stet's look, icons, tabs, menus, dialog, toasts, tooltips, shortcuts, ra
 - extra/zoomable, since the timeline draws only the leads near the window, and a drag on it has to move a call.
 - extra/panes, since the side panel goes under the timeline on a narrow screen.
 - The combobox, since fourteen methods fit in a menu.
+- The data table's groups for a calling's parts, since they fold and draw only the rows in view, and a printout needs them all.
 - The data table for the pattern editor, whose lines join into one picture and can't be sorted or spaced apart.
