@@ -1,5 +1,5 @@
 import test_tabs { BrowserTab, becomes_true, css, open_tab, wait }
-import ./helpers { open_piece }
+import ./helpers { enter, open_piece }
 import ./rules/link
 import ./rules/piece { Piece }
 import ./rules/written { Written }
@@ -91,4 +91,14 @@ test "however a piece is arrived at, its opening row is in view" {
   wait(1s)
   expect tab.texts(css(".current .count")) == ["0"] and shows_playhead(tab)
   expect tab.bounding_box(css("#lead-1")).x >= tab.bounding_box(css("#timeline")).x
+}
+
+test "entering the same number of leads again doesn't scroll the timeline under the next click" {
+  tab = open_tab("/")
+  enter(tab, "Leads", "7")
+  tab.press_in("Playhead", "home")
+  enter(tab, "Leads", "7")
+  expect tab.bounding_box(css("#lead-7")).overlaps(tab.bounding_box(css("#timeline")))
+  tab.click(css("#row-5"))
+  expect tab.texts(css(".current .count")) == ["5"]
 }

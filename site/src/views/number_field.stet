@@ -20,6 +20,7 @@ pub view NumberField(label: Str, number: Int, least: Int, most: Int, on.enter: I
     value={@typed else "{number}"}
     on.input={@typed = value}
     on.change={finish()}
+    on.keydown.enter={finish()}
     on.blur={finish()}
   />
 }
