@@ -7,10 +7,6 @@ A timeline for change ringing. Move one of the conductor's calls, and every row 
     stet prove          # proves the claims
     stet release        # writes the site to site/dist
 
-## A question for the owner
-
-**What if rounds comes up in the last call's lead, but before that call?** In Stedman Doubles, `sF sH` comes round at row 38, so a third call at row 42 would be faded. That wouldn't be taking the calling whole, so the page refuses it, as it does a length that leaves a call out. The message gives the length that rings on past rounds.
-
 ## Using it
 
 The page opens on a piece that's one move from being right. Drag its last single one lead later.
@@ -45,13 +41,18 @@ A single has `s` in front, as in `sH` or `s7`. Any name that fits is read, and s
 - A number straight before a letter or a bracket repeats it, as in `3H`, `2sW` or `2(W 3H)`. So `3(7)` is three bobs at 7ths, and `3H:2` is `H:2` three times. Brackets may nest, but can't be empty. Numbers start at 1.
 - The piece ends with the first lead, from the last call's on, in which rounds comes up. If none does within 700 leads, it ends with the last call's lead, or lead 1 without calls. A final `/8` makes it 8 leads instead.
 - Entering a calling replaces all the calls and the length, as one step for Undo. The title and pattern stay. A false calling is taken, and judged like any other.
-- It's refused if it can't be read, names a position that these bells haven't got, has a call that doesn't come up within 700 leads, or has a length that's over 700 or leaves a call out. A call that would be faded counts as left out. The text stays to be mended, until Escape, an edit, Undo, Redo, opening a piece or tracing another bell.
+- It's refused if it can't be read, names a position that these bells haven't got, has a call that doesn't come up within 700 leads, or has a length that's over 700 or leaves a call out. The text stays to be mended, until Escape, an edit, Undo, Redo, opening a piece or tracing another bell.
+- It's also refused if its last call would come after the bells are home, and so be faded. In Stedman Doubles, `sF sH` comes round at row 38, so a third call at row 42 is refused. The message gives the length that rings on past rounds.
 
 **Writing**
 
-- The field has a word for each rung call, with `:2` or a length only where it's needed. If the words are one part repeated, it's written as `3(W H H H)`, with the shortest such part. Nothing else is shortened.
+- The field has a word for each rung call, with `:2` or a length only where it's needed.
+- The parts are found first. If the words are one part repeated, it's written as `3(W 3H)`, with the shortest such part.
+- Within the part, a word that comes two or more times running is written once, with the count in front: `3H`, `2sW`, `2H:2`. Words have to match in full, so `H`, `sH` and `H:2` all differ. A run never reaches into the next part, so `3(W H W)` stays as it is.
+- A run of bobs at a numbered place has brackets, as it does when it's typed: `3(7)`, `2(7:2)`. Without them, `37` would be read as a place. Singles need none: `3s7`.
+- Three Homes and nothing else are `3H`, and are still three parts on the sheet. Nothing else is shortened, so a longer stretch that repeats inside a part stays written out.
 - The field grows to fit, and scrolls once it has eight lines. During a drag it waits for the drop.
-- The call sheet gives the calling and its bell, each call's word, and a heading before each part. Its type shrinks if that's needed for every column to fit. If the bells stop partway through a call's point, “Brings up” and the bell's place are for the last row that's rung, so the place can differ from the position.
+- The call sheet gives the calling, as the field writes it, and its bell. Its table has a line and a word for each call, and a heading before each part. Its type shrinks if that's needed for every column to fit. If the bells stop partway through a call's point, “Brings up” and the bell's place are for the last row that's rung, so the place can differ from the position.
 
 ## The rules
 
@@ -60,6 +61,8 @@ A single has `s` in front, as in `sH` or `s7`. Any name that fits is read, and s
 3. A piece is approved only if it returns to its opening order with no other row repeated.
 4. For any piece and any traced bell, typing the calling that the page wrote gives the same leads, rows and rung calls.
 5. A calling is taken whole, with every call at the position typed, or the piece doesn't change at all.
+6. The field and the call sheet always show the same calling. Text that's still being typed or mended isn't a calling yet.
+7. Shortening changes only how a calling is written, and never a call, a row or the verdict.
 
 Where the brief is silent, the page does this:
 
