@@ -1,5 +1,8 @@
 // Helpers that the page tests share.
-import test_tabs { BrowserTab, css }
+import json
+import test_tabs { BrowserTab, css, open_tab }
+import ./rules/method { Call }
+import ./rules/shelf { Shelf }
 import ./state/speaker { Speaker }
 
 // The calls under the leads, with a letter for each call point.
@@ -20,6 +23,20 @@ pub fn open_piece(tab: BrowserTab, submenu: Str, title: Str) {
   tab.click("Pieces")
   tab.click(submenu)
   tab.click(css("[role=menuitem]", showing: title))
+}
+
+pub fn in_method(title: Str) -> BrowserTab {
+  tab = open_tab("/")
+  open_piece(tab, "New, in a method", title)
+  tab
+}
+
+pub fn outcome(tab: BrowserTab) -> Text { tab.texts(css(".verdict h2, #length")).join(": ") }
+
+// The timeline draws only the leads near the window, so this reads what was saved.
+pub fn leads_with(tab: BrowserTab, call: Call) -> List<Int> {
+  piece = json.decode<Shelf>(tab.stored(:local, "pieces") else "").open
+  piece.calls.keys().filter(spot => piece.calls[spot] == call).map(spot => spot.lead + 1).sorted()
 }
 
 pub data Silence {}

@@ -120,7 +120,9 @@ test "a long calling is shown in full, and wraps" {
   one_line = tab.bounding_box("Calling").height
   tab.click("Trace bell 1")
   enter(tab, "Calling", "s1 299(1) /400")
-  expect tab.value("Calling") == "s1{" 1".repeat(299)} /400"
+  expect tab.value("Calling") == "s1 299(1) /400"
+  enter(tab, "Calling", "s1 150(1 s1) /400")
+  expect tab.value("Calling") == "s1{" 1 s1".repeat(150)} /400"
   expect tab.bounding_box("Calling").height > 3.0 * one_line
   expect not tab.overflows_horizontally("Calling")
 }

@@ -29,7 +29,7 @@ test "a calling in parts has a heading before each, for as long as it's in parts
   open_piece(tab, "New, in a method", "Plain Bob Major")
   tab.click("Call sheet")
   enter(tab, "Calling", "3(W 3H)")
-  expect tab.texts(css("#calling")) == ["Calling from bell 8: 3(W H H H)"]
+  expect tab.texts(css("#calling")) == ["Calling from bell 8: 3(W 3H)"]
   expect tab.texts(css("thead th"))[2] == "Position"
   lines = css(".part, tbody td:is(:first-child, :nth-child(3))")
   expect tab.texts(lines).join(" ")

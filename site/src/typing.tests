@@ -1,27 +1,10 @@
 // Typing and reading a calling by position.
-import json
 import test_tabs { BrowserTab, css, open_tab, wait }
-import ./helpers { calls, enter, open_piece, verdict }
-import ./rules/method { Call }
-import ./rules/shelf { Shelf }
+import ./helpers { calls, enter, in_method, leads_with, open_piece, outcome, verdict }
 
 with test_tabs
 
-fn in_method(title: Str) -> BrowserTab {
-  tab = open_tab("/")
-  open_piece(tab, "New, in a method", title)
-  tab
-}
-
-fn outcome(tab: BrowserTab) -> Text { tab.texts(css(".verdict h2, #length")).join(": ") }
-
 fn refusal(tab: BrowserTab) -> Text { tab.texts(css(".calling [role=alert]")).join("") }
-
-// The timeline draws only the leads near the window, so this reads what was saved.
-fn leads_with(tab: BrowserTab, call: Call) -> List<Int> {
-  piece = json.decode<Shelf>(tab.stored(:local, "pieces") else "").open
-  piece.calls.keys().filter(spot => piece.calls[spot] == call).map(spot => spot.lead + 1).sorted()
-}
 
 test "the field follows a drop, and the bell that's traced" {
   tab = open_tab("/")
@@ -39,7 +22,7 @@ test "a calling replaces the calls and the length, as one step for Undo" {
   enter(tab, "Calling", "3(W 3H)")
   expect outcome(tab) == "Approved: 1,008 changes in 63 leads"
   expect leads_with(tab, :bob) == [1, 7, 14, 21, 22, 28, 35, 42, 43, 49, 56, 63]
-  expect tab.value("Calling") == "3(W H H H)" and tab.is_focused("Calling")
+  expect tab.value("Calling") == "3(W 3H)" and tab.is_focused("Calling")
   expect tab.value("Title") == "Plain Bob Major"
   tab.click("Undo")
   expect calls(tab) == "PPPPPPP" and tab.value("Calling") == ""
@@ -50,7 +33,7 @@ test "brackets nest, with commas and in any capitals" {
   enter(tab, "Calling", "2(3(w,h,w) SH)")
   expect outcome(tab) == "Approved: 720 changes in 60 leads"
     and leads_with(tab, :single) == [30, 60]
-  expect tab.value("Calling") == "2(W H W W H W W H W sH)"
+  expect tab.value("Calling") == "2(W H 2W H 2W H W sH)"
 }
 
 test "in Kent, three Homes come in three leads" {
@@ -77,7 +60,7 @@ test "a false calling is taken and judged, and an empty one is the plain course"
   expect calls(tab) == "PPPPPPPPPB" and tab.is_visible("Row 60 is row 0 again")
   enter(tab, "Calling", "2s2")
   expect calls(tab) == "PPSPPPPSPP" and outcome(tab) == "Approved: 120 changes in 10 leads"
-  expect tab.value("Calling") == "2(sB)"
+  expect tab.value("Calling") == "2sB"
   enter(tab, "Calling", "")
   expect calls(tab) == "PPPPP"
   tab.click("Add a lead")

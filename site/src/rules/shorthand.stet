@@ -16,10 +16,33 @@ const digits = ascii_set("0123456789")
 
 pub fn write_shorthand(composition: Composition, bells: BellCount) -> Text {
   (words, parts) = (composition.words, composition.parts())
-  part = words[..words.size / parts].map(word => word.text(bells)).join(" ")
-  calls = if parts > 1 { "{parts}({part})" } else { part }
+  runs = runs_in(words[..words.size / parts])
+  part = runs.map(run => repeated(run.word.text(bells), run.times)).join(" ")
+  calls = repeated(part, parts)
   leads = composition.leads else return calls
   if words.is_empty() { "/{leads}" } else { "{calls} /{leads}" }
+}
+
+// One word, this many times running.
+data Run { word: Word, times: Size } where times >= 1
+
+fn runs_in(words: [Word]) -> List<Run> {
+  var runs = List<Run>()
+  for word in words {
+    if runs.last()?.word == word {
+      runs[runs.size - 1].times += 1
+    } else {
+      runs.push(Run { word, times: 1 })
+    }
+  }
+
+  runs
+}
+
+// A count needs brackets before several words, and before a number, since 37 would be a place.
+fn repeated(calls: Str, times: Int) -> Text {
+  if times == 1 { return calls }
+  if calls.has(' ') or calls[0].is_digit() { "{times}({calls})" } else { "{times}{calls}" }
 }
 
 // The piece that typing this would make of the original.

@@ -27,6 +27,70 @@ test "any spaces or commas separate calls, and capitals don't matter" {
   expect read_shorthand(each("W/8", "W, / 8 ", "(W)/08,"), 6).leads == 8
 }
 
+// What the page writes for these words on twelve bells, where 6 to 9 have no names.
+fn shortened(text: Str) -> Text { write_shorthand(read_shorthand(text, 12), 12) }
+
+test "a word that comes twice or more running is written once, with its count" {
+  expect shortened("W H H H sW sW") == "W 3H 2sW"
+  expect shortened("H H sH sH H:2 H:2 H:3 H") == "2H 2sH 2H:2 H:3 H"
+  expect shortened("H H /12") == "2H /12"
+}
+
+test "parts come first, and a run stays within its part" {
+  expect shortened("W H H W H H") == "2(W 2H)"
+  expect shortened("W H W W H W") == "2(W H W)"
+  expect shortened("H H W H H H W H") == "2(2H W H)"
+  expect shortened("H H H") == "3H"
+}
+
+test "a longer stretch that repeats inside a part stays written out" {
+  expect shortened("2(2(W 2H) M)") == "2(W 2H W 2H M)"
+}
+
+test "a run of bobs at a numbered place has brackets, so that its count isn't read as a place" {
+  expect shortened("7 7 7") == "3(7)"
+  expect shortened("7 7 s7 s7 7:2 7:2 7") == "2(7) 2s7 2(7:2) 7"
+  expect shortened("7 7 H 7 7 H") == "2(2(7) H)"
+  expect shortened("W" + " 1".repeat(12)) == "W 12(1)"
+}
+
+test "any runs in any parts are written with their counts, and read back as the same words" (
+  picks: List<(u8, u8)>,
+  times: u8,
+) {
+  // Each is a word, and what follows its count.
+  forms = [
+    ("H", "H"),
+    ("sH", "sH"),
+    ("H:2", "H:2"),
+    ("1", "(1)"),
+    ("s1", "s1"),
+    ("7:12", "(7:12)"),
+  ]
+
+  // The only Wrong opens the part, so there's no shorter one.
+  var long = "W", short = "W", form = 0
+  for (step, extra) in picks {
+    form = (form + 1 + step % (forms.size - 1)) % forms.size
+    (word, after_count) = forms[form]
+    count = 1 + extra % 12
+    long.add(" {word}".repeat(count))
+    short.add(if count == 1 { " {word}" } else { " {count}{after_count}" })
+  }
+
+  parts = 1 + times % 4
+  whole = List.filled(parts, long).join(" ")
+  expected = if parts == 1 {
+    short
+  } else if picks.is_empty() {
+    "{parts}W"
+  } else {
+    "{parts}({short})"
+  }
+
+  expect shortened(whole) == expected and spelled_out(expected) == whole
+}
+
 test "each refusal says what's wrong" {
   (text, message) = each(
     ("W M", "There's no position M for a bob on 6 bells."),
