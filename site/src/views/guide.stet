@@ -86,8 +86,12 @@ view Callings() {
     <dd>
       "The field and the call sheet give any piece's calling, from the bell that you're tracing, "
       "without its faded calls. One part that's repeated is written as "
-      <code>"3(W H H H)"</code>
-      ", and the sheet has a heading for each part."
+      <code>"3(W 3H)"</code>
+      ", and the sheet has a heading for each part. Within a part, the same word twice or more "
+      "running is written once with its count, as in 3H, 2sW or 2H:2. Bobs at a numbered place need "
+      "brackets, so three at 7ths are "
+      <code>"3(7)"</code>
+      ". The sheet's table has a line for each call."
     </dd>
   </dl>
 }
