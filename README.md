@@ -116,6 +116,7 @@ These are about a calling's words and length. Reading and writing them as text i
 - A position is the traced bell's place in the row that ends the call's point. If the bells stop before that row, it's only tested (wording.stet).
 - A calling that's taken gives a piece with just those words, with none of its calls faded. It has the same title and method, and the length that was typed, if one was. That the page changes nothing after a refusal is only tested (composition.stet).
 - For any piece and bell, the calling that's written is never refused, and gives the same leads, rows and rung calls. It has a length just when leaving that out would give another. Which length a calling gets without one is only tested (composition.stet).
+- The runs that are found in a part give back just its words, in order, and no two runs side by side have the same word. Finding the part, writing the counts and brackets, and that the field and the sheet show the same calling, are only tested (shorthand.stet).
 
 **The call sheet**
 
@@ -140,7 +141,7 @@ All the rest, including everything that the page draws, plays, saves and prints.
 
 - The rules' tests compare with well-known lead ends, plain courses and extents. They compare the shortest ending with a brute-force search, in two methods and in short made-up patterns. They check how many leads it keeps on random true callings of up to 700 leads.
 - Thousands of drawn patterns and callings go through a link and a saved shelf, and are edited and shouted. The largest possible piece is linked, edited and listed, and a link from the first version is opened.
-- The callings of drawn pieces, of the library from every bell, and of the largest piece are written as text and typed back. Positions and lengths are compared with slow versions that ring whole rows. Each refusal is tried, and so are 40-digit numbers and brackets 20,000 deep.
+- The callings of drawn pieces, of the library from every bell, and of the largest piece are written as text and typed back. Drawn runs in drawn parts are compared with the text that they should have, and read back. Positions and lengths are compared with slow versions that ring whole rows. Each refusal is tried, and so are 40-digit numbers and brackets 20,000 deep.
 - The call sheet is measured on up to twelve bells, on screens from 320 pixels wide, and with its print styles at the widths of A5 and A4.
 - Runs of presses are made on the page in drawn patterns. Each press is compared with typing its result, and so is the number of calls that it says were dropped. Each way of ending a run is tried.
 - The page tests drag by mouse and finger, interrupt drags, read back the rows, lines and call sheet, check that the playhead stays in view, and check the order, pitch and timing of the blows, with each gap in a loop. Nine made-up pieces, one for each number of bells, are also opened, saved, passed on and printed.

@@ -26,11 +26,25 @@ pub fn write_shorthand(composition: Composition, bells: BellCount) -> Text {
 // One word, this many times running.
 data Run { word: Word, times: Size } where times >= 1
 
+spec fn Run.words(self) -> List<Word> { range_list(0, @times).map(_ => @word) }
+
 fn runs_in(words: [Word]) -> List<Run> {
+  // Written out, they're just the words, so no call is lost, added or moved.
+  claim result.flat_map(run => run.words()) == words
+
+  // No run is left in two pieces.
+  claim every later in 1..result.size { result[later - 1].word != result[later].word }
+
   var runs = List<Run>()
-  for word in words {
+  for index, word in words {
+    invariant runs.flat_map(run => run.words()) == words[..index]
+
     if runs.last()?.word == word {
+      spec before = runs
       runs[runs.size - 1].times += 1
+      prove runs == before[..before.size - 1] + [runs[runs.size - 1]]
+      prove before == before[..before.size - 1] + [before[before.size - 1]]
+      prove runs[runs.size - 1].words() == before[before.size - 1].words() + [word]
     } else {
       runs.push(Run { word, times: 1 })
     }
