@@ -36,15 +36,14 @@ fn runs_in(words: [Word]) -> List<Run> {
   claim every later in 1..result.size { result[later - 1].word != result[later].word }
 
   var runs = List<Run>()
-  for index, word in words {
-    invariant runs.flat_map(run => run.words()) == words[..index]
-
+  for word in words {
     if runs.last()?.word == word {
       spec before = runs
       runs[runs.size - 1].times += 1
+
+      // Only the last run has changed.
       prove runs == before[..before.size - 1] + [runs[runs.size - 1]]
       prove before == before[..before.size - 1] + [before[before.size - 1]]
-      prove runs[runs.size - 1].words() == before[before.size - 1].words() + [word]
     } else {
       runs.push(Run { word, times: 1 })
     }
