@@ -42,7 +42,7 @@ A single has `s` in front, as in `sH` or `s7`. Any name that fits is read, and s
 - The piece ends with the first lead, from the last call's on, in which rounds comes up. If none does within 700 leads, it ends with the last call's lead, or lead 1 without calls. A final `/8` makes it 8 leads instead.
 - Entering a calling replaces all the calls and the length, as one step for Undo. The title and pattern stay. A false calling is taken, and judged like any other.
 - It's refused if it can't be read, names a position that these bells haven't got, has a call that doesn't come up within 700 leads, or has a length that's over 700 or leaves a call out. The text stays to be mended, until Escape, an edit, Undo, Redo, opening a piece or tracing another bell.
-- It's also refused if its last call would come after the bells are home, and so be faded. In Stedman Doubles, `sF sH` comes round at row 38, so a third call at row 42 is refused. The message gives the length that rings on past rounds.
+- It's also refused if the bells would come home in the last call's lead but before that call, which would leave it faded. In Stedman Doubles, `sF sH` comes round at row 38, so a third call at row 42 is refused. The message gives the length that rings on past rounds.
 
 **Writing**
 
