@@ -90,33 +90,35 @@ Where the brief is silent, the page does this:
 
 ## What's proved
 
-These hold for every pattern and every calling. The claims are in site/src/rules/. They're about what the rules work out, and not what the page draws from that, and they don't rule out a panic.
+These hold for every pattern and every calling. The claims are in site/src/rules/. They're about what the rules work out. That the page acts on each press, drag and key, and then draws, plays, saves and prints the right thing, is only tested. Nor do the proofs rule out a crash.
 
 **Rows**
 
-- The first three rules above. A piece that does come home with no other repeat is always approved, too (row.stet, ringing.stet).
-- Each row comes from the one before by just the swaps of its change. A call alters its own steps of its own lead, and every other step is plain (piece.stet, ringing.stet).
+- Every row has each bell exactly once, and no bell moves more than one place between rows (row.stet, ringing.stet).
+- A piece is approved just when it comes home, after two changes or more, with no other row repeated (ringing.stet).
+- Each row comes from the one before by just the swaps of its change. A call alters only the changes at its own point in its own lead, and every other change is plain (piece.stet, ringing.stet).
 - Every lead is rung. The last one stops at rounds if that comes up, and otherwise runs to its end (ringing.stet).
-- Two callings of a method have the same rows for as long as they have the same calls. Moving a call leaves every row before the two spots as it was (ringing.stet).
-- Every repeat that's found is real, none is missed, and each is listed once, in order. Grouping them into stretches is only tested (truth.stet).
+- Two callings of a method have the same rows for as long as they have the same calls. Moving a call leaves the rows as they were, up to the earlier of its old and new points (ringing.stet).
+- Every repeat that's found is real, none is missed, and each is counted once, in order. The list under Check, which groups them into stretches and shows the first forty, is only tested (truth.stet).
 
 **Edits**
 
-- A method's call points are just the runs of steps that some call alters. A call is allowed at a point just when it alters a step there, and a piece has no other calls (method.stet, piece.stet).
-- Placing, clearing or cycling a call alters only its spot, and moving one only the two involved. A move is refused only if there's no call, or one would land where it isn't allowed. Changing the number of leads loses only the calls of those that are taken off. Which spot a drag or an arrow key picks is only tested (piece.stet).
-- Editing the pattern makes up no call, and takes none from its lead or its steps. One is lost only if it no longer alters any of its steps, or a later one takes its spot (piece.stet, reshaping.stet).
-- Editing, adding or removing one change leaves the others as they were, and editing what one call rings leaves the plain lead and the other call alone. Replacing the whole lead and reading what's typed are only tested (reshaping.stet).
-- On another number of bells, every swap that fits is kept, and each new bell follows the rule above. Adding bells loses no call, and taking them away again gives back the piece (reshaping.stet, piece.stet).
+- A method's call points are just the runs of changes that some call alters. A call is allowed at a point just when it alters a change there, and a piece has no other calls (method.stet, piece.stet).
+- Placing, removing or switching a call leaves every other call alone. So does moving one, except that it trades places with a call that's already there. A move is refused only if either would land where it isn't allowed. Which point a drag or an arrow key picks is only tested (piece.stet).
+- Changing the number of leads loses only the calls in the leads that are taken off (piece.stet).
+- Editing the pattern adds no call, and each call that stays is in the same lead and alters one of the same changes. A call is lost only if it no longer alters any of those, or a later call takes its point. Bringing a call back with the next press, and the number that's said to be lost, are only tested (piece.stet, reshaping.stet).
+- Editing, adding or removing one change leaves the others as they were, and editing what one call rings leaves the plain lead and the other call alone. Which swaps a press or typed text gives, and replacing the whole lead, are only tested (reshaping.stet).
+- On another number of bells, every swap that fits is kept, and each new bell swaps with the place before it just when that's free. Adding bells loses no call, and taking them away again gives back the piece (reshaping.stet, piece.stet).
 
 **Callings by position**
 
-These are about a calling's words and length. Reading and writing them as text is only tested, and that includes the names, repeats, parts and messages.
+A word is one call of a calling, such as `sH:2`. The proofs are about the list of words and the length. Turning those into text and back is only tested: the positions' names, the counts and brackets, finding the parts, the messages, and that the field and the sheet show the same calling.
 
-- The calling that's written has a word for each rung call, in order, and no other. Each has its call, its position, and which such point it is since the previous call (words.stet, composition.stet).
+- The calling that's written has a word for each rung call, in order, and no other. Each word has the right call and position, and the right number after its colon (words.stet, composition.stet).
 - A position is the traced bell's place in the row that ends the call's point. If the bells stop before that row, it's only tested (wording.stet).
-- A calling that's taken gives a piece with just those words, with none of its calls faded. It has the same title and method, and the length that was typed, if one was. That the page changes nothing after a refusal is only tested (composition.stet).
+- A calling that's taken gives a piece with just the words that were typed, and with none of its calls faded. It has the same title and method, and the length that was typed, if one was. That the page changes nothing after a refusal is only tested (composition.stet).
 - For any piece and bell, the calling that's written is never refused, and gives the same leads, rows and rung calls. It has a length just when leaving that out would give another. Which length a calling gets without one is only tested (composition.stet).
-- The runs that are found in a part give back just its words, in order, and no two runs side by side have the same word. Finding the part, writing the counts and brackets, and that the field and the sheet show the same calling, are only tested (shorthand.stet).
+- Counting the runs in a part, so that `H H H` is three of `H`, loses, adds and moves no word. A run is never left in two pieces, as in `2H H` (shorthand.stet).
 
 **The call sheet**
 
@@ -124,20 +126,20 @@ These are about a calling's words and length. Reading and writing them as text i
 
 **Endings**
 
-- A suggested ending has the piece's own method, and leaves alone the calls in the leads that it keeps. It keeps the leads before the first repeat, less twelve at most, and the shortest is listed first (endings.stet).
+- A suggested ending has the piece's own method, and leaves alone the calls in the leads that it keeps. It gives up at most twelve of the leads before the first repeat. Those that are offered are listed shortest first, but there may be a shorter one (endings.stet).
 - It's also approved, because each one is rung and checked before it's offered.
-- The leads that the search picks from include each call at every point that allows it (homeward.stet).
+- The search's list of ways to call a lead has each call at every point that allows it (homeward.stet).
 - These would hold if nothing were ever suggested. That the search finds endings, that they're short, that all their new calls are rung, and that it gives up leads only when it must, are only tested.
 
 **Loops and saved pieces**
 
-- Playback starts within a loop and stays there, and its strokes alternate. It skips only the first row of an odd loop, on coming round. That the player follows this, and leaves the gaps, is only tested (loops.stet).
-- Opening a piece keeps every other one on the shelf, except an unedited one from the library, and deleting one keeps all the others. Telling whether a piece is unedited is only tested (shelf.stet).
-- If a piece's written form is read back with the same method, it has the same title, leads and calls too. That it's read back at all, that its method is the same, and the JSON and the link around it, are only tested (written.stet).
+- The rule that picks each row to play starts within the loop, stays there and alternates the strokes. The only row that it skips is the first of a loop with an odd number of rows, on coming round. The timing and the gaps are only tested (loops.stet).
+- Opening a piece keeps all your others, and the one that was open too, unless that's an unedited method or example. Deleting a piece keeps all the others. Telling whether a piece is unedited is only tested (shelf.stet).
+- That a piece comes back from a save or a link is mostly only tested. What's proved is one step: if its saved fields are read back and give the same pattern, they give the same title, leads and calls (written.stet).
 
 ## What's only tested
 
-All the rest, including everything that the page draws, plays, saves and prints.
+All the rest, in these ways:
 
 - The rules' tests compare with well-known lead ends, plain courses and extents. They compare the shortest ending with a brute-force search, in two methods and in short made-up patterns. They check how many leads it keeps on random true callings of up to 700 leads.
 - Thousands of drawn patterns and callings go through a link and a saved shelf, and are edited and shouted. The largest possible piece is linked, edited and listed, and a link from the first version is opened.
