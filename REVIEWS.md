@@ -1,5 +1,44 @@
 # Reviews
 
+## 2027-01-09, second review, at 675362e
+
+Two more bugs, both in the page's controls. No wrong row, verdict, calling or call sheet was found. The code hasn't changed since the first review, below, so its two bugs are still open.
+
+### Bugs
+
+**1. In a narrow, tall window, pressing an ending takes the one above it, or none.**
+
+- Input: on a fresh page in a window of 683 × 1200, without scrolling, move the mouse to the middle of the second ending and press.
+- Right: that ending is taken, which gives `W B sB W sF`, with 108 changes. README.md says "Point at an ending to see it, and press to take it".
+- Seen: the list jumped 44 pixels down as the pointer arrived, and the first ending was taken, `W B sB sH`, in 20 of 20 tries. Pressing the third took the second, also in 20 of 20.
+- With the pointer on the first ending, the list jumps up and down on every frame, and 14 of 20 presses did nothing. That shaking was seen at widths of 660 to 700, and heights of 900 to 1200. At 683 × 768, 960 × 1000 and 1400 × 900, every press took the right ending.
+- It looks like the first review's bug 1, but there's no drag in it, so try both after a fix.
+
+**2. Straight after a length is typed, a dragged call lands in the wrong lead, and a press on a + is lost.**
+
+- Input: on a fresh page at 1400 × 900, type `12` over the number of leads. Without pressing Enter, drag the single in lead 5 to the + under lead 6, and let go.
+- Right: there are 12 leads, and the single is in lead 6. README.md says that the field takes effect "when the focus leaves".
+- Seen: the timeline scrolled to its end as the button went down, and the single landed in lead 11, giving `W B sB sH:2 /12`. With `30` typed, it landed in lead 29. Each happened in 3 of 3 tries.
+- Pressing the + under lead 2, in place of the drag, sets the length but places no bob, with no message.
+
+### For the owner to decide
+
+- **Ctrl+Z in the Leads field looks like Undo, but doesn't bring the calls back.** Open "Every row of Cambridge Minor", type `3` as the leads, press Enter and then Ctrl+Z. The field says 30 again. Click elsewhere, and the piece has 30 leads, but only one of its nine bobs. Two presses of the Undo button restore it, until a reload.
+- **Ctrl+Z does nothing in the Calling field once the page has rewritten the text,** as after entering `H H H`. The guide says that Undo puts the calls back, and gives that key for it. The button works.
+- **Undoing an ending by Ctrl+Z seems not to work** if the mouse hasn't moved. The ending comes back under the pointer, so the verdict still says "Approved", with its "Preview" badge.
+
+### What was tried, and held
+
+All of it was on the released site, in Chromium, with mouse, touch and key events sent through the browser.
+
+- About 2,500 random presses, drags, keys, pattern edits and changes of piece, with playback and loops going on and off. At about 1,000 points, the rows and the verdict matched a separate model of the saved piece, and the sheet, when open, matched the field. Nothing panicked. The browser's swipe to go Back was turned off for this.
+- The beat, as it's handed to Web Audio: in pieces of a peal's length on 7, 8 and 12 bells, with the sheet open, while scrolling, and in a hidden tab. No gap was more than 25 ms out.
+- Keys alone: walking a call 40 leads on and 30 back, tabbing through 40 leads, the Bells list, the menu, and shortcuts after the focused button has gone or been disabled.
+- Drags with a second finger, the right button or the wheel, during playback, and while another tab opens a different piece. Taps and clicks that wobble.
+- Opening and deleting among three saved pieces, with Undo and Redo through it. Pasting a calling. The loop's slider after the piece is shortened under it.
+- Endings after 30 quick edits, in Stedman Cinques and Cambridge Maximus. They came within a fraction of a second.
+- The menu on a phone, either way up, a window 560 pixels high, forced colors, and a script that's slow to load.
+
 ## 2027-01-09, at edb0624
 
 Two bugs, both in the page's controls. No wrong row, verdict, calling or call sheet was found.
