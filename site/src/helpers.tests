@@ -1,6 +1,6 @@
 // Helpers that the page tests share.
 import json
-import test_tabs { BrowserTab, css, open_tab }
+import test_tabs { BoundingBox, BrowserTab, css, open_tab, wait }
 import ./rules/method { Call }
 import ./rules/shelf { Shelf }
 import ./state/speaker { Speaker }
@@ -29,6 +29,61 @@ pub fn in_method(title: Str) -> BrowserTab {
   tab = open_tab("/")
   open_piece(tab, "New, in a method", title)
   tab
+}
+
+// The first piece in a window of this size, once its endings are listed.
+pub fn in_window(width: Int, height: Int) -> BrowserTab {
+  tab = open_tab("/")
+  tab.resize(width, height)
+  wait(100ms)
+  tab
+}
+
+pub fn ending(number: Int) -> Text { css("li:nth-child({number}) > .ending") }
+
+// A place to aim at, measured from the page's corner. It stays behind if what was there moves.
+pub data Aim { x: F64, y: F64 }
+
+pub fn aim_at(tab: BrowserTab, target: Str) -> Aim {
+  (box, page) = (tab.bounding_box(target), tab.bounding_box(css(".app")))
+  Aim { x: box.x - page.x + box.width / 2.0, y: box.y - page.y + box.height / 2.0 }
+}
+
+pub type Hand = mouse | finger
+
+pub fn Hand.press(self, tab: BrowserTab, aim: Aim) {
+  match self {
+    :mouse => {
+      tab.point_at(css(".app"), aim.x, aim.y)
+      wait(50ms)
+      tab.pointer_down()
+    }
+    :finger => tab.finger_down(css(".app"), aim.x, aim.y)
+  }
+
+  wait(50ms)
+}
+
+pub fn Hand.move(self, tab: BrowserTab, aim: Aim) {
+  match self {
+    :mouse => tab.point_at(css(".app"), aim.x, aim.y)
+    :finger => tab.finger_move(css(".app"), aim.x, aim.y)
+  }
+}
+
+pub fn Hand.release(self, tab: BrowserTab) {
+  match self {
+    :mouse => tab.pointer_up()
+    :finger => tab.finger_up()
+  }
+}
+
+// For some frames, all that the selector matches is just where it was.
+pub fn expect_still(tab: BrowserTab, selector: Str, before: [BoundingBox]) {
+  for _ in 0..4 {
+    expect tab.bounding_boxes(css(selector)) == before
+    wait(17ms)
+  }
 }
 
 pub fn outcome(tab: BrowserTab) -> Text { tab.texts(css(".verdict h2, #length")).join(": ") }
