@@ -1,6 +1,11 @@
 // Nothing moves from under the pointer while an ending is pointed at or a call is carried.
-import test_tabs { css, wait }
+import test_tabs { BrowserTab, becomes_true, css, open_tab, wait }
 import ./helpers { Hand, aim_at, ending, expect_still, in_window, outcome }
+import ./rules/library { called, first_piece }
+import ./rules/link
+import ./rules/piece { Piece }
+import ./rules/sketches { unfinished_piece }
+import ./rules/written { Written }
 
 with test_tabs
 
@@ -32,4 +37,68 @@ test "the tray and the timeline hold still while a call is held over the tray" {
   expect_still(tab, "#tray, #timeline", before)
   hand.release(tab)
   expect tab.value("Calling") == "B sB sT /6"
+}
+
+// These crowd together where the layout is tight, and fall on both sides of where it changes.
+const widths = [
+  320, 335, 352, 368, 369, 414, 480, 560, 640, 641, 660, 700, 740, 790, 860, 992, 993, 1024, 1080,
+  1140, 1200, 1400,
+]
+
+fn opened(piece: Piece) -> BrowserTab { open_tab("/#{link.fragment_for(piece)}") }
+
+const controls = "main > *, #tray, #tray-hint, .ending"
+
+test "no preview moves or resizes any part of the page, at any width" {
+  set_time_limit(10m)
+  tab = opened(each(first_piece(), called("Little Bob Maximus", "BPPS")))
+  expect becomes_true(60s, () => tab.count(css(".ending")) > 0)
+  for width in widths {
+    tab.resize(width, 2400)
+    before = tab.bounding_boxes(css(controls))
+    for number in [1, tab.count(css(".ending"))] {
+      Hand.mouse.move(tab, aim_at(tab, ending(number)))
+      expect tab.bounding_boxes(css(controls)) == before and tab.is_visible("Preview")
+    }
+
+    Hand.mouse.press(tab, aim_at(tab, "Row 12: Bob"))
+    for place in ["#tray", "#lead-1"] {
+      Hand.mouse.move(tab, aim_at(tab, css(place)))
+      expect tab.bounding_boxes(css(controls)) == before and tab.is_visible("Preview")
+    }
+
+    tab.pointer_up()
+  }
+}
+
+// It's on twelve bells, and each number of rows in its verdict has five digits.
+fn with_the_longest_verdict() -> Piece {
+  half = "x3Tx14x125Tx36x147Tx58x169Tx70x18x9Tx10xET"
+  (plain, bob, single) = ("{half},12", "{half},14", "{half},1234")
+  cambridge = Written { title: "", bells: 12, plain, bob, single, leads: 1, calls: "P" }.piece()
+  var piece = unfinished_piece(cambridge?.method else panic("it's well written"), 220, 1)
+  piece.set_leads(700)
+  piece
+}
+
+// The verdict's height at each width. All of its text has to fit.
+fn verdict_heights(tab: BrowserTab) -> List<F64> {
+  widths.map(width => {
+    tab.resize(width, 2400)
+    expect not tab.overflows_horizontally(css("html, .verdict, .verdict div"))
+    tab.bounding_box(css(".verdict")).height
+  })
+}
+
+test "the verdict takes the same room whatever it says, and all of it can be read" {
+  set_time_limit(10m)
+  heights = verdict_heights(open_tab("/"))
+  tab = opened(
+    if each(true, false) { with_the_longest_verdict() } else { called("Plain Bob Minor", "B") }
+  )
+  expect verdict_heights(tab) == heights
+  Hand.mouse.press(tab, aim_at(tab, "New single"))
+  Hand.mouse.move(tab, aim_at(tab, css("#lead-1")))
+  expect tab.is_visible("Preview")
+  expect verdict_heights(tab) == heights
 }
