@@ -80,6 +80,7 @@ Where the brief is silent, the page does this:
 - Playback that's outside a loop starts afresh from the loop's first row, at that row's own stroke. That's at once if a row outside is picked, and when the row ends if the loop is moved off it.
 - On an odd number of bells, one more is heard at the end of every row. It isn't part of the rows.
 - The calls stay in view as a long lead scrolls, unless it has more than four call points.
+- Pointing at an ending or carrying a call moves nothing on the page, at any width from 320 pixels. The verdict takes the same room whatever it says, the timeline always has its scrollbar, and playback doesn't scroll it during a drag. Holding a call near its edge does.
 - A title is saved however you leave it. The other fields take effect on Enter or when the focus leaves, so what's half typed in one is dropped by a reload.
 - All of a browser's tabs show the same piece. An edit in one clears Undo in the others.
 

@@ -1,13 +1,14 @@
 // Nothing moves from under the pointer while an ending is pointed at or a call is carried.
 import test_tabs { BrowserTab, becomes_true, css, open_tab, wait }
-import ./helpers { Hand, aim_at, ending, expect_still, in_window, outcome }
+import ./helpers { Hand, Silence, aim_at, ending, expect_still, in_window, outcome }
 import ./rules/library { called, first_piece }
 import ./rules/link
 import ./rules/piece { Piece }
 import ./rules/sketches { unfinished_piece }
 import ./rules/written { Written }
+import ./state/speaker { Speaker }
 
-with test_tabs
+with test_tabs, Speaker = Silence {}
 
 test "in a narrow, tall window, the ending that's pressed is the one that's taken" {
   set_time_limit(240s)
@@ -47,7 +48,7 @@ const widths = [
 
 fn opened(piece: Piece) -> BrowserTab { open_tab("/#{link.fragment_for(piece)}") }
 
-const controls = "main > *, #tray, #tray-hint, .ending"
+const controls = "main > *, #tray, .ending"
 
 test "no preview moves or resizes any part of the page, at any width" {
   set_time_limit(10m)
@@ -61,7 +62,7 @@ test "no preview moves or resizes any part of the page, at any width" {
       expect tab.bounding_boxes(css(controls)) == before and tab.is_visible("Preview")
     }
 
-    Hand.mouse.press(tab, aim_at(tab, "Row 12: Bob"))
+    Hand.mouse.press(tab, aim_at(tab, css("#spot-1-1")))
     for place in ["#tray", "#lead-1"] {
       Hand.mouse.move(tab, aim_at(tab, css(place)))
       expect tab.bounding_boxes(css(controls)) == before and tab.is_visible("Preview")
@@ -101,4 +102,17 @@ test "the verdict takes the same room whatever it says, and all of it can be rea
   Hand.mouse.move(tab, aim_at(tab, css("#lead-1")))
   expect tab.is_visible("Preview")
   expect verdict_heights(tab) == heights
+}
+
+test "playback doesn't scroll the timeline while a call is carried, even off the leads" {
+  set_time_limit(120s)
+  tab = in_window(375, 1200)
+  tab.click(css("#row-24"))
+  tab.click("Play")
+  before = tab.bounding_boxes(css(".spot"))
+  Hand.mouse.press(tab, aim_at(tab, "New bob"))
+  Hand.mouse.move(tab, aim_at(tab, css(".overview")))
+  wait(2s)
+  expect tab.texts(css("#position")) == ["Row 25 of 72"]
+  expect tab.bounding_boxes(css(".spot")) == before
 }

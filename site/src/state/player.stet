@@ -1,6 +1,7 @@
 // Playback, which rings the piece as it stands and so follows edits while it plays.
 import ../rules/loops { Pull, next_pull, row_to_start_from }
 import ../rules/striking { Stroke, stroke_of }
+import ./carrying
 import ./editor
 import ./practice
 import ./speaker { Speaker }
@@ -102,9 +103,10 @@ fn ring_row(stroke: Stroke, edit due: MonotonicTime) {
   }
 }
 
-// The timeline keeps up with the playhead, unless the person has scrolled off to look elsewhere.
+// The timeline keeps up with the playhead, unless the person has scrolled off to look elsewhere,
+// or is aiming at something.
 fn move_on(row: Int) {
   is_watched = viewport.shows_row(@row)
   @cued_row = row
-  if is_watched and editor.trial is none { viewport.reveal_row(row) }
+  if is_watched and editor.trial is none and carrying.held is none { viewport.reveal_row(row) }
 }

@@ -11,7 +11,7 @@
 }
 
 @media (min-width: 62rem) {
-  .overview { height: 5.75rem }
+  .overview { height: 5rem }
 }
 
 svg { display: block; width: 100%; height: 100%; overflow: visible; cursor: pointer }

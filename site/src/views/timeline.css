@@ -1,7 +1,8 @@
 #timeline {
   flex: 0 1 auto;
   min-height: 9rem;
-  overflow: auto;
+  /* A scrollbar that came and went with the number of leads would move the page. */
+  overflow: scroll auto;
   border: 1px solid var(--border);
   border-radius: var(--radius);
   background: var(--card);

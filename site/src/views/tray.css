@@ -8,7 +8,9 @@
 }
 #tray.bin { outline: 1.5px dashed var(--input); outline-offset: 1px }
 #tray.aimed { outline-color: var(--destructive); background: var(--destructive-soft) }
-small { flex: 1; color: var(--muted-foreground); line-height: 1.2 }
+.hints { flex: 1; display: grid; align-items: center }
+small { grid-area: 1 / 1; color: var(--muted-foreground); line-height: 1.2 }
+.spacer { visibility: hidden }
 
 .token {
   display: flex;

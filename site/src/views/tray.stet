@@ -8,6 +8,11 @@ import ../state/editor
 
 pub view Tray() {
   live is_bin = carrying.held?.from is not none
+  live hint = if editor.piece.method.points.is_empty() {
+    "This pattern has no calls yet."
+  } else {
+    "Drag a call onto a lead, or move one that's there."
+  }
 
   <div id="tray" class.bin={@is_bin} class.aimed={@is_bin and carrying.target == :tray}>
     for call in Call.all {
@@ -23,15 +28,13 @@ pub view Tray() {
         {call.label}
       </button>
     }
-    <small id="tray-hint">
-      if @is_bin {
-        "Drop it here to remove it."
-      } else if editor.piece.method.points.is_empty() {
-        "This pattern has no calls yet."
-      } else {
-        "Drag a call onto a lead, or move one that's there."
-      }
-    </small>
+    <div class="hints">
+      <small id="tray-hint">
+        if @is_bin { "Drop it here to remove it." } else { {@hint} }
+      </small>
+      // The usual hint may take more lines, and the tray mustn't shrink as a call is lifted.
+      if @is_bin { <small class="spacer">{@hint}</small> }
+    </div>
   </div>
 }
 
