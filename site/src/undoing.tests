@@ -1,6 +1,6 @@
 // Undo and Redo by the keys, with the focus in a field.
-import test_tabs { css, open_tab }
-import ./helpers { enter, leads_with, open_piece, outcome }
+import test_tabs { BrowserTab, css, open_tab }
+import ./helpers { Hand, aim_at, enter, leads_with, open_piece, outcome }
 
 with test_tabs
 
@@ -40,4 +40,95 @@ test "Ctrl+Z after entering place notation gives back the calls that it dropped"
     expect tab.value("Calling") == "W B sB sT /6"
     tab.click(css("h1"))
   }
+}
+
+// Each kind of text field, with something new to put in it.
+table Field | label: Str          | text: Str {
+  title     | "Title"             | "Mine"
+  leads     | "Leads"             | "3"
+  calling   | "Calling"           | "h h"
+  pairs     | "Pairs of change 1" | "3-4"
+  notation  | "Place notation"    | "x16x16x14"
+  first_row | "First row"         | "2"
+  last_row  | "Last row"          | "9"
+}
+
+// It shows every field, and has a step to undo and a step to redo.
+fn with_history(browser: Str) -> BrowserTab {
+  tab = open_tab("/", browser)
+  for target in ["Pattern", "Loop", "Row 24: no call", "Add a lead", "Undo"] { tab.click(target) }
+
+  tab
+}
+
+fn saved(tab: BrowserTab) -> Text? { tab.stored(:local, "pieces") }
+
+fn state_of(tab: BrowserTab) -> (Text?, List<Text>) {
+  (saved(tab), Field.all.map(field => tab.value(field.label)))
+}
+
+type Before = nothing | entered | retyped | taken_back
+
+test "in any field with nothing half typed, the keys do just what the buttons do" {
+  set_time_limit(10m)
+  (field, before) = (each(Field.all), each(Before.all))
+  (keyed, clicked) = (with_history("one"), with_history("other"))
+  keyed.focus(field.label)
+  match before {
+    :nothing => {}
+    :entered => for tab in [keyed, clicked] { enter(tab, field.label, field.text) }
+    :retyped => keyed.type(field.label, keyed.value(field.label))
+    :taken_back => {
+      keyed.type(field.label, "7")
+      keyed.press("ctrl+z")
+    }
+  }
+
+  for button in ["Redo", "Undo", "Undo", "Undo", "Redo"] {
+    keyed.press(if button == "Undo" { "ctrl+z" } else { "ctrl+shift+z" })
+    if clicked.is_enabled(button) { clicked.click(button) }
+    expect state_of(keyed) == state_of(clicked)
+  }
+
+  keyed.click(css("h1"))
+  expect state_of(keyed) == state_of(clicked)
+}
+
+test "in any field with something half typed, the keys change that text and nothing else" {
+  set_time_limit(10m)
+  (field, tab) = (each(Field.all), with_history("one"))
+  before = state_of(tab)
+  tab.type(field.label, "7")
+  tab.press("ctrl+shift+z")
+  expect saved(tab) == before.0 and tab.value(field.label) == "7"
+  tab.press("ctrl+z")
+  expect state_of(tab) == before
+  tab.click(css("h1"))
+  expect state_of(tab) == before
+}
+
+test "typing that's taken back can be put back, and isn't entered by leaving" {
+  tab = open_tab("/")
+  open_piece(tab, "New, in a method", "Stedman Doubles")
+  enter(tab, "Calling", "sF sH")
+  tab.click("Row 42: no call")
+  tab.type("Calling", "W")
+  tab.press("ctrl+z")
+  tab.press("ctrl+shift+z")
+  expect tab.value("Calling") == "W"
+  tab.press("ctrl+z")
+  tab.click(css("h1"))
+
+  // Entering the calling again would drop its faded call.
+  expect tab.texts(css(".unrung[data-call]")) == ["Single"]
+}
+
+test "the browser's own Undo doesn't put old text in a field that has been left" {
+  tab = open_tab("/")
+  enter(tab, "Leads", "3")
+  Hand.mouse.press(tab, aim_at(tab, "New bob"))
+  Hand.mouse.move(tab, aim_at(tab, css(".overview")))
+  tab.press("ctrl+z")
+  tab.pointer_up()
+  expect tab.value("Leads") == "3"
 }
