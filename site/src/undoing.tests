@@ -123,6 +123,14 @@ test "typing that's taken back can be put back, and isn't entered by leaving" {
   expect tab.texts(css(".unrung[data-call]")) == ["Single"]
 }
 
+test "a refusal goes when its text is taken back" {
+  tab = open_tab("/")
+  enter(tab, "Calling", "7")
+  expect tab.count(css(".calling [role=alert]")) == 1
+  tab.press("ctrl+z")
+  expect tab.value("Calling") == "W B sB sT /6" and tab.count(css(".calling [role=alert]")) == 0
+}
+
 test "the browser's own Undo doesn't put old text in a field that has been left" {
   tab = open_tab("/")
   enter(tab, "Leads", "3")

@@ -3,14 +3,15 @@ import widgets/shortcuts { Command }
 import ./carrying
 import ./editor
 import ./player
+import ./typing
 
 pub type Shortcut = play | switch_loop | undo | redo | guide
 
 pub const commands = [
   Command { id: Shortcut.play, label: "Play or pause", keys: "p" },
   Command { id: Shortcut.switch_loop, label: "Start or stop looping", keys: "l" },
-  Command { id: Shortcut.undo, label: "Undo", keys: "mod+z" },
-  Command { id: Shortcut.redo, label: "Redo", keys: "mod+shift+z" },
+  Command { id: Shortcut.undo, label: "Undo", keys: typing.undo_keys },
+  Command { id: Shortcut.redo, label: "Redo", keys: typing.redo_keys },
   Command { id: Shortcut.guide, label: "Open this guide", keys: "?" },
 ]
 
@@ -26,7 +27,9 @@ pub fn press(event: KeyEvent) {
     return
   }
 
-  shortcut = @listener.press(event, commands) else return
+  // A field that wants Undo or Redo for its own text doesn't let the key get this far.
+  in_text_field = event.in_text_field and not typing.is_undo_or_redo(event)
+  shortcut = @listener.press(KeyEvent { ..event, in_text_field }, commands) else return
   match shortcut {
     :play => player.play_or_pause()
     :switch_loop => player.switch_loop()

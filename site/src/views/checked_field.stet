@@ -1,3 +1,5 @@
+import ../state/typing
+
 // A text field that takes effect on Enter or when the focus leaves. If `problem_with` objects, the
 // text stays for the person to mend, with the reason under it, until they press Escape.
 // It also gives way when `text` or `revision` changes.
@@ -9,7 +11,7 @@ pub view CheckedField(
   wraps: Bool = false,
   on.enter: Text,
 ) {
-  var typed: Text? = none
+  live draft = typing.draft(text)
   var problem: Text? = none
 
   task give_way_to_other_edits {
@@ -18,15 +20,21 @@ pub view CheckedField(
     start_over()
   }
 
-  fn start_over() { (@typed, @problem) = (none, none) }
+  task forget_a_problem_that_was_taken_back {
+    run while not @draft.is_half_typed
+
+    @problem = none
+  }
+
+  fn start_over() {
+    @draft.clear()
+    @problem = none
+  }
 
   fn finish() {
-    entered = copy (@typed else return)
+    entered = @draft.finish() else return
     @problem = problem_with(entered)
-    if @problem is none {
-      start_over()
-      on.enter(entered)
-    }
+    if @problem is none { on.enter(entered) } else { @draft.set(entered) }
   }
 
   <div class="field">
@@ -37,8 +45,10 @@ pub view CheckedField(
         spellcheck="false"
         autocomplete="off"
         enterkeyhint="done"
-        value={@typed else "{text}"}
-        on.input={@typed = value}
+        value={@draft.shown}
+        on.beforeinput={@draft.screen(event.handle)}
+        on.input={@draft.set(value)}
+        on.keydown={@draft.press(event)}
         on.keydown.enter.prevent={finish()}
         on.blur={finish()}
         on.keydown.escape={start_over()}
@@ -49,8 +59,10 @@ pub view CheckedField(
         aria-invalid={@problem is not none}
         spellcheck="false"
         autocomplete="off"
-        value={@typed else "{text}"}
-        on.input={@typed = value}
+        value={@draft.shown}
+        on.beforeinput={@draft.screen(event.handle)}
+        on.input={@draft.set(value)}
+        on.keydown={@draft.press(event)}
         on.change={finish()}
         on.blur={finish()}
         on.keydown.escape={start_over()}

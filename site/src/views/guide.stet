@@ -49,6 +49,10 @@ pub view Guide() {
     <Callings/>
     <h3>"Keys"</h3>
     <shortcuts.Sheet commands={commands.commands}/>
+    <p>
+      "Undo and Redo work in a field too. But while something there is half typed, their keys "
+      "affect only that text."
+    </p>
     <footer><button class="primary" on.click={commands.show_guide(false)}>"Close"</button></footer>
   </dialog.Dialog>
 }

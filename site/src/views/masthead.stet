@@ -3,6 +3,7 @@ import icons { Icon }
 import ../state/commands
 import ../state/editor
 import ../state/pieces
+import ../state/typing
 import ./icon_button { IconButton }
 import ./piece_menu { PieceMenu }
 
@@ -37,17 +38,17 @@ pub view Masthead() {
 
 view Title() {
   live title = editor.piece.title
-  var typed: Text? = none
+  live draft = typing.draft(@title)
 
   fn finish() {
-    text = replace(edit @typed, none) else return
+    text = @draft.finish() else return
     editor.change(it => it.title = text.trim())
   }
 
   task give_way_to_other_edits {
     restart on @title
 
-    @typed = none
+    @draft.clear()
   }
 
   // The field still has the focus when the page is closed, reloaded or printed by the keys.
@@ -63,8 +64,10 @@ view Title() {
     aria-label="Title"
     placeholder="Untitled"
     maxlength="80"
-    value={@typed else "{@title}"}
-    on.input={@typed = value}
+    value={@draft.shown}
+    on.beforeinput={@draft.screen(event.handle)}
+    on.input={@draft.set(value)}
+    on.keydown={@draft.press(event)}
     on.change={finish()}
     on.blur={finish()}
   />

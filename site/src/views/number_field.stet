@@ -1,12 +1,13 @@
 import widgets/toasts
+import ../state/typing
 
 // A field for a whole number, which takes effect on Enter or when the focus leaves. It goes back to
 // the number that's in force if what was typed is refused.
 pub view NumberField(label: Str, number: Int, least: Int, most: Int, on.enter: Int) {
-  var typed: Text? = none
+  live draft = typing.draft("{number}")
 
   fn finish() {
-    text = replace(edit @typed, none) else return
+    text = @draft.finish() else return
     if text.trim().to_int() is some(wanted) and least <= wanted <= most {
       on.enter(wanted)
     } else {
@@ -17,8 +18,10 @@ pub view NumberField(label: Str, number: Int, least: Int, most: Int, on.enter: I
   <input
     inputmode="numeric"
     aria-label={label}
-    value={@typed else "{number}"}
-    on.input={@typed = value}
+    value={@draft.shown}
+    on.beforeinput={@draft.screen(event.handle)}
+    on.input={@draft.set(value)}
+    on.keydown={@draft.press(event)}
     on.change={finish()}
     on.keydown.enter={finish()}
     on.blur={finish()}
