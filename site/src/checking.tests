@@ -1,5 +1,5 @@
 import test_tabs { BrowserTab, css, open_tab, wait }
-import ./helpers { calls, enter, verdict }
+import ./helpers { Aim, Hand, aim_at, calls, ending, enter, in_window, verdict }
 
 with test_tabs
 
@@ -42,6 +42,19 @@ test "the endings follow the piece, and those of an earlier version aren't offer
   expect tab.texts(css(".lead-in, .length")) == ["Stop when it comes home in lead 3", "36 changes"]
   tab.click(css(first_ending))
   expect calls(tab) == "BBB" and verdict(tab) == "Approved"
+}
+
+test "undoing an ending with the mouse still shows the false piece, until the mouse moves" {
+  tab = in_window(1400, 900)
+  aim = aim_at(tab, ending(1))
+  Hand.mouse.press(tab, aim)
+  tab.pointer_up()
+  tab.press("ctrl+z")
+  wait(1s)
+  expect tab.count(css(".ending")) == 4 and tab.value("Calling") == "W B sB sT /6"
+  expect verdict(tab) == "Not approved" and not tab.is_visible("Preview")
+  Hand.mouse.move(tab, Aim { ..aim, x: aim.x + 2.0 })
+  expect verdict(tab) == "Approved" and tab.is_visible("Preview")
 }
 
 test "the repeats are listed in stretches, which lead to their rows" {
