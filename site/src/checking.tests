@@ -57,6 +57,41 @@ test "undoing an ending with the mouse still shows the false piece, until the mo
   expect verdict(tab) == "Approved" and tab.is_visible("Preview")
 }
 
+// Ways for the piece to change, or an ending to come under the pointer, with the mouse still.
+type Happening = call | length | calling | title | undo | redo | other_tab | panel | scroll
+
+test "whatever happens under a pointer that's still, the verdict is the piece's own" {
+  set_time_limit(5m)
+  tab = in_window(1400, 400)
+  for _ in 0..2 { tab.click("Add a lead") }
+  tab.click("Undo")
+  wait(1s)
+  aim = aim_at(tab, ending(2))
+  Hand.mouse.move(tab, aim)
+  expect tab.is_visible("Preview")
+  match each(Happening.all) {
+    :call => tab.press_in("Row 72: no call", "enter")
+    :length => enter(tab, "Leads", "12")
+    :calling => enter(tab, "Calling", "W B sB sT /9")
+    :title => enter(tab, "Title", "Mine")
+    :undo => tab.press("ctrl+z")
+    :redo => tab.press("ctrl+shift+z")
+    :other_tab => enter(open_tab("/"), "Leads", "12")
+    :panel => for key in ["right", "left"] { tab.press_in(css("[aria-selected=true]"), key) }
+    :scroll => tab.press_in("Read the guide", "shift+tab")
+  }
+
+  wait(1s)
+  expect tab.count(css(".ending:hover")) == 1
+  expect verdict(tab) == "Not approved" and not tab.is_visible("Preview")
+
+  // A browser may report a move that goes nowhere.
+  Hand.mouse.move(tab, aim)
+  expect verdict(tab) == "Not approved"
+  Hand.mouse.move(tab, Aim { ..aim, x: aim.x + 1.0 })
+  expect verdict(tab) == "Approved" and tab.is_visible("Preview")
+}
+
 test "the repeats are listed in stretches, which lead to their rows" {
   tab = opened()
   expect tab.texts(css("[aria-label='Repeated rows'] li")) == ["Rows 60–71 repeat rows 24–35"]
