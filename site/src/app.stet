@@ -3,6 +3,7 @@ import widgets/toasts
 import widgets/tooltips
 import ./state/commands
 import ./state/editor
+import ./state/pointer
 import ./state/practice
 import ./state/speaker { Speaker, WebAudio }
 import ./views/calling_field { CallingField }
@@ -20,7 +21,7 @@ import ./views/verdict { Verdict }
 with Speaker = WebAudio {}
 
 view Page() {
-  <div class="app" on.keydown={commands.press(event)}>
+  <div class="app" on.keydown={commands.press(event)} on.pointermove={pointer.note_move(event)}>
     <Masthead/>
     <main>
       if editor.is_save_unreadable {

@@ -62,7 +62,7 @@ type Happening = call | length | calling | title | undo | redo | other_tab | pan
 
 test "whatever happens under a pointer that's still, the verdict is the piece's own" {
   set_time_limit(5m)
-  tab = in_window(1400, 400)
+  tab = in_window(1400, 600)
   for _ in 0..2 { tab.click("Add a lead") }
   tab.click("Undo")
   wait(1s)
@@ -78,7 +78,7 @@ test "whatever happens under a pointer that's still, the verdict is the piece's 
     :redo => tab.press("ctrl+shift+z")
     :other_tab => enter(open_tab("/"), "Leads", "12")
     :panel => for key in ["right", "left"] { tab.press_in(css("[aria-selected=true]"), key) }
-    :scroll => tab.press_in("Read the guide", "shift+tab")
+    :scroll => tab.focus("Read the guide")
   }
 
   wait(1s)

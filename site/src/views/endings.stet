@@ -6,6 +6,7 @@ import ../rules/words { words_of }
 import ../state/carrying
 import ../state/editor
 import ../state/player
+import ../state/pointer
 import ../state/viewport
 
 pub view Endings() {
@@ -40,6 +41,12 @@ pub view Endings() {
 view Suggestion(ending: Ending) {
   live words = words_of(ending.piece, player.bell)
 
+  // An ending that's listed under a resting pointer hasn't been pointed at.
+  fn preview(event: PointerEvent) {
+    if carrying.held is not none or event.touch or not pointer.has_moved(event) { return }
+    if editor.trial != some(ending.piece) { editor.try_out(copy ending.piece) }
+  }
+
   fn adopt() {
     (piece, last_row) = (copy ending.piece, ending.changes)
     editor.change(it => it = copy piece)
@@ -48,9 +55,7 @@ view Suggestion(ending: Ending) {
 
   <button
     class="plain ending"
-    on.pointerenter={
-      if carrying.held is none and not event.touch { editor.try_out(copy ending.piece) }
-    }
+    on.pointermove={preview(event)}
     on.pointerleave={if carrying.held is none { editor.try_out(none) }}
     on.click={adopt()}
   >

@@ -41,6 +41,11 @@ pub view Guide() {
       <dd>
         "The last row is rounds, and no other row repeats. The bells stop as soon as they reach rounds in the last lead."
       </dd>
+      <dt>"Preview"</dt>
+      <dd>
+        "While you carry a call, or once you move the pointer on an ending, the page shows what "
+        "you'd get, and nothing shifts. After any edit, Undo or Redo, it shows your own piece again."
+      </dd>
       <dt>"Practice"</dt>
       <dd>
         "Press a bell to trace it, and a row to go there. Shift-click another row to loop between the two. On an odd number of bells, you'll hear one more keeping the beat at the back."
