@@ -1,5 +1,5 @@
 // A press or a drag that comes while a field is half typed.
-import test_tabs { css }
+import test_tabs { BrowserTab, css, open_tab, role, wait }
 import ./helpers { Hand, aim_at, enter, in_window, leads_with }
 
 with test_tabs
@@ -31,4 +31,85 @@ test "entering a length by the keys scrolls to the last lead" {
   tab.type("Leads", "12")
   tab.press(each("enter", "tab"))
   expect tab.bounding_box(css("#lead-12")).overlaps(tab.bounding_box(css("#timeline")))
+}
+
+// Entries that would each move something when they take effect. In each, `lead` is in view and has
+// a bob before and after, and the lead after it has no call.
+table Entry   | field: Str          | text: Str               | lead: Int {
+  longer      | "Leads"             | "12"                    | 1
+  shorter     | "Leads"             | "27"                    | 25
+  calling     | "Calling"           | "W\n\n\n\n\nH /9"       | 1
+  notation    | "Place notation"    | "x36x14x12x36x14x56,12" | 1
+  extra_point | "Pairs of change 6" | "1-2 4-5"               | 1
+}
+
+fn half_typed(entry: Entry, browser: Str) -> BrowserTab {
+  tab = open_tab("/", browser)
+  tab.resize(1400, 900)
+  if entry == :shorter {
+    enter(tab, "Leads", "30")
+    tab.click(css("#spot-25-1"))
+  }
+
+  if entry is :notation | :extra_point {
+    tab.click("Pattern")
+    tab.click("With a bob")
+  }
+
+  wait(1s)
+  tab.type(entry.field, "")
+  tab.paste(entry.field, entry.text)
+  tab
+}
+
+type Move = press_a_point | press_in_the_panel | drag_to_a_lead | drag_to_the_tray
+
+test "after any half-typed entry, a press or a drag does what it would after Enter" {
+  set_time_limit(10m)
+  (entry, move, hand) = (each(Entry.all), each(Move.all), each(Hand.all))
+  (call, next_lead) = (css("#lead-{entry.lead} .spot:last-child"), "#lead-{entry.lead + 1}")
+  from = match move {
+    :press_a_point => css("{next_lead} .spot:last-child")
+    :press_in_the_panel => css(".side-panel :is(p > .link, ol + button)")
+    :drag_to_a_lead | :drag_to_the_tray => call
+  }
+
+  to: Text? = match move {
+    :drag_to_a_lead => css("{next_lead} .line:last-child")
+    :drag_to_the_tray => css("#tray")
+    else => none
+  }
+
+  careful = half_typed(entry, "careful")
+  careful.press("enter")
+  wait(1s)
+  entered = result_in(careful)
+  if to is some(place) { careful.drag(from, place) } else { careful.click(from) }
+  expect result_in(careful) != entered
+
+  hasty = half_typed(entry, "hasty")
+  hasty.hover(from)  // This scrolls it into view.
+  target = to.map(place => aim_at(hasty, place))
+  hand.press(hasty, aim_at(hasty, from))
+  if target is some(aim) { hand.move(hasty, aim) }
+  hand.release(hasty)
+  expect result_in(hasty) == result_in(careful)
+}
+
+// The saved pieces, and whether the guide is open.
+fn result_in(tab: BrowserTab) -> (Text?, Int) {
+  (tab.stored(:local, "pieces"), tab.count(role(:dialog)))
+}
+
+test "a call that a half-typed entry takes away isn't carried, and nor is one in its place" {
+  set_time_limit(120s)
+  (field, text, calling) = each(("Leads", "3", "W B"), ("Calling", "3H", "3H"))
+  tab = in_window(1400, 900)
+  tab.type(field, text)
+  target = aim_at(tab, css("#spot-2-1"))
+  Hand.mouse.press(tab, aim_at(tab, "Row 60: Single"))
+  Hand.mouse.move(tab, target)
+  expect tab.count(css(".in-hand")) == 0
+  tab.pointer_up()
+  expect tab.value("Calling") == calling
 }
