@@ -6,6 +6,7 @@ import ./state/editor
 import ./state/pointer
 import ./state/practice
 import ./state/speaker { Speaker, WebAudio }
+import ./state/typing
 import ./views/calling_field { CallingField }
 import ./views/guide { Guide }
 import ./views/loop_bar { LoopBar }
@@ -21,7 +22,13 @@ import ./views/verdict { Verdict }
 with Speaker = WebAudio {}
 
 view Page() {
-  <div class="app" on.keydown={commands.press(event)} on.pointermove={pointer.note_move(event)}>
+  <div
+    class="app"
+    on.keydown={commands.press(event)}
+    on.pointermove={pointer.note_move(event)}
+    on.mousedown={typing.begin_press(event)}
+    on.mouseup={typing.end_press()}
+  >
     <Masthead/>
     <main>
       if editor.is_save_unreadable {

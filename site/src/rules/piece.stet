@@ -71,6 +71,12 @@ pub fn Piece.last_row_of(self, spot: Spot) -> Int {
   spot.lead * @method.steps.size + @method.points[spot.point].last + 1
 }
 
+// How many changes of the lead follow the spot's point. Unlike the point's number, that stays the
+// same when an edit to the pattern adds an earlier point.
+pub fn Piece.changes_after(self, spot: Spot) -> Int {
+  @method.steps.size - 1 - @method.points[spot.point].last
+}
+
 // The call at this spot alters the change that makes this row.
 pub spec fn Piece.alters_row(self, spot: Spot, row: Int) -> Bool {
   @calls.get(spot) is some(call)

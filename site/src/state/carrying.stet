@@ -4,6 +4,7 @@ import extra/sortable/dragging
 import ../rules/method { Call }
 import ../rules/piece { Piece, Spot }
 import ./editor
+import ./typing
 import ./viewport { row_height }
 
 // A call that's being dragged. One that came from the tray has no spot.
@@ -15,11 +16,34 @@ pub var held: Held? = none
 pub var target: Target? = none
 
 pub live drag = dragging.drag<Held>(
-  on.lift: @held = value,
+  on.lift: pick_up(value),
   on.follow: aim(),
   on.drop: put_down(),
   on.cancel: let_go(),
 )
+
+// A field that's half typed takes effect now, and may move the call's spot or take the call away.
+action pick_up(lifted: Held) {
+  restart if running
+
+  @held = lifted
+  viewport.hold_still()
+  before = copy editor.piece
+  typing.leave_field()
+  await next_draw()
+  if @held is none { return }
+  if lifted.from is some(from) {
+    spot = editor.piece.spots_in(from.lead).first_where(spot => {
+      editor.piece.changes_after(spot) == before.changes_after(from)
+        and editor.piece.call_at(spot) == lifted.call
+    })
+
+    @held = Held { ..lifted, from: spot else return cancel() }
+  }
+
+  @target = none
+  aim()
+}
 
 pub fn can_land_on(spot: Spot) -> Bool {
   carried = @held else return false
@@ -66,6 +90,7 @@ pub fn cancel() {
 fn let_go() {
   (@held, @target) = (none, none)
   editor.try_out(none)
+  viewport.let_move()
 }
 
 pub fn spot_id(spot: Spot) -> HtmlName { "spot-{spot.lead + 1}-{spot.point + 1}" }
@@ -75,7 +100,7 @@ fn target_at(pointer: dragging.Point) -> Target? {
   if is_over("#tray", pointer) { return :tray }
   if not is_over("#timeline", pointer) { return none }
   track = try page.rect("#leads")
-  across = (pointer.x - track.x) / track.width * F64(editor.piece.leads)
+  across = (pointer.x - track.x) / F64(viewport.lead_width)
   spots = editor.piece.spots_in(try across.floor().to_int()).filter(spot => can_land_on(spot))
   :spot(try spots.min_by(spot => distance_to(spot, pointer)))
 }

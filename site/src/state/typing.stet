@@ -10,7 +10,37 @@ pub fn is_undo_or_redo(event: KeyEvent) -> Bool {
   shortcuts.keys_of(event) is some(keys) and (keys == undo_keys or keys == redo_keys)
 }
 
-// Every text field has one of these. `text` is what's in force.
+// A field takes effect as the focus leaves, which can move anything on the page. So while one is
+// half typed, a press takes the focus only as it ends, when what it acts on is settled.
+var pressed: Element? = none
+
+fn half_typed_field() -> Element? { document.query_selector("[data-half-typed=true]:focus") }
+
+// For `on.mousedown`, which a tap sends too.
+pub fn begin_press(event: PointerEvent) {
+  @pressed = none
+  if event.button != 0 or half_typed_field() is none { return }
+  target = browser.event_of(event.handle)?.target?.as<Element>()
+  control = target?.closest("input, textarea, select, button, [tabindex]") else return
+
+  // Another field needs the focus at once, for its caret or its list.
+  if control.matches("input, textarea, select") { return }
+  event.prevent_default()
+  @pressed = control
+}
+
+// For `on.mouseup`. The field takes effect before the click does.
+pub fn end_press() {
+  control = replace(edit @pressed, none) else return
+  control.focus(focus_visible: false, prevent_scroll: true)
+}
+
+pub fn leave_field() {
+  if half_typed_field() is some(field) { field.blur() }
+}
+
+// Every text field has one of these, and shows `is_half_typed` in its `data-half-typed`. `text` is
+// what's in force.
 pub helper draft(text: Str) {
   var typed: Text? = none
 
@@ -52,6 +82,10 @@ pub helper draft(text: Str) {
       else => true
     }
 
-    if is_allowed { @was_undone = input.input_type == "historyUndo" } else { input.prevent_default() }
+    if is_allowed {
+      @was_undone = input.input_type == "historyUndo"
+    } else {
+      input.prevent_default()
+    }
   }
 }

@@ -46,6 +46,7 @@ pub view CheckedField(
         autocomplete="off"
         enterkeyhint="done"
         value={@draft.shown}
+        data-half-typed={@draft.is_half_typed}
         on.beforeinput={@draft.screen(event.handle)}
         on.input={@draft.set(value)}
         on.keydown={@draft.press(event)}
@@ -60,6 +61,7 @@ pub view CheckedField(
         spellcheck="false"
         autocomplete="off"
         value={@draft.shown}
+        data-half-typed={@draft.is_half_typed}
         on.beforeinput={@draft.screen(event.handle)}
         on.input={@draft.set(value)}
         on.keydown={@draft.press(event)}

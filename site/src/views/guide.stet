@@ -46,6 +46,11 @@ pub view Guide() {
         "While you carry a call, or once you move the pointer on an ending, the page shows what "
         "you'd get, and nothing shifts. After any edit, Undo or Redo, it shows your own piece again."
       </dd>
+      <dt>"Fields"</dt>
+      <dd>
+        "What you type takes effect on Enter, or when you press or drag something else. That press "
+        "or drag still acts where you aimed it."
+      </dd>
       <dt>"Practice"</dt>
       <dd>
         "Press a bell to trace it, and a row to go there. Shift-click another row to loop between the two. On an odd number of bells, you'll hear one more keeping the beat at the back."

@@ -65,6 +65,7 @@ view Title() {
     placeholder="Untitled"
     maxlength="80"
     value={@draft.shown}
+    data-half-typed={@draft.is_half_typed}
     on.beforeinput={@draft.screen(event.handle)}
     on.input={@draft.set(value)}
     on.keydown={@draft.press(event)}

@@ -2,14 +2,16 @@ import widgets/toasts
 import ../state/typing
 
 // A field for a whole number, which takes effect on Enter or when the focus leaves. It goes back to
-// the number that's in force if what was typed is refused.
-pub view NumberField(label: Str, number: Int, least: Int, most: Int, on.enter: Int) {
+// the number that's in force if what was typed is refused. `on.confirm` follows `on.enter` if it
+// was Enter or Tab that ended the typing, and so the person isn't aiming at anything.
+pub view NumberField(label: Str, number: Int, least: Int, most: Int, on.enter: Int, on.confirm) {
   live draft = typing.draft("{number}")
 
-  fn finish() {
+  fn finish(is_by_key: Bool = false) {
     text = @draft.finish() else return
     if text.trim().to_int() is some(wanted) and least <= wanted <= most {
       on.enter(wanted)
+      if is_by_key { on.confirm() }
     } else {
       toasts.show("{label} has to be a number from {least} to {most}.", kind: :warning)
     }
@@ -19,11 +21,13 @@ pub view NumberField(label: Str, number: Int, least: Int, most: Int, on.enter: I
     inputmode="numeric"
     aria-label={label}
     value={@draft.shown}
+    data-half-typed={@draft.is_half_typed}
     on.beforeinput={@draft.screen(event.handle)}
     on.input={@draft.set(value)}
-    on.keydown={@draft.press(event)}
+    on.keydown={
+      if event.key is "Enter" | "Tab" { finish(is_by_key: true) } else { @draft.press(event) }
+    }
     on.change={finish()}
-    on.keydown.enter={finish()}
     on.blur={finish()}
   />
 }

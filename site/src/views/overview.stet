@@ -4,6 +4,7 @@ import ../rules/ringing { Ringing }
 import ../state/editor
 import ../state/player
 import ../state/practice
+import ../state/viewport
 import ./swaps { hue_of }
 
 const height = 112
@@ -66,7 +67,13 @@ pub view Overview() {
   live bells = @ringing.piece.method.bells
   live playhead = min(player.row, @ringing.changes())
 
-  <section class="overview" aria-label="Overview">
+  <section
+    class="overview"
+    aria-label="Overview"
+    style.flex={
+      if viewport.held_sizes is some(held) { "0 0 {held.overview_height}px" } else { none }
+    }
+  >
     <svg
       viewBox="0 0 {@ringing.changes()} {height}"
       preserveAspectRatio="none"

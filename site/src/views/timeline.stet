@@ -7,8 +7,16 @@ import ./lead { LeadRows }
 import ./spot { SpotButton }
 
 pub view Timeline() {
-  <section id="timeline" aria-label="Timeline" tabindex="0" on.scroll={viewport.note_scroll(event)}>
-    <div id="leads">
+  <section
+    id="timeline"
+    aria-label="Timeline"
+    tabindex="0"
+    style.flex={
+      if viewport.held_sizes is some(held) { "0 0 {held.timeline_height}px" } else { none }
+    }
+    on.scroll={viewport.note_scroll(event)}
+  >
+    <div id="leads" style.min-width="{viewport.held_sizes?.leads_width else 0.0}px">
       <div style.width="{viewport.first_drawn * viewport.lead_width}px"></div>
       for lead in viewport.first_drawn..viewport.end_drawn { <Lead lead={lead}/> }
       <div style.width="{(editor.shown.piece.leads - viewport.end_drawn) * viewport.lead_width}px"></div>
@@ -31,7 +39,9 @@ view Lead(lead: Int) {
     </header>
     <LeadRows lead={lead}/>
     <footer class.pinned={viewport.are_calls_pinned}>
-      for spot in editor.shown.piece.spots_in(lead) key spot.point { <SpotButton spot={spot}/> }
+      for spot in editor.shown.piece.spots_in(lead) key editor.shown.piece.changes_after(spot) {
+        <SpotButton spot={spot}/>
+      }
     </footer>
   </div>
 }

@@ -23,9 +23,15 @@ pub view Toolbar() {
 view LeadCounter() {
   live leads = editor.piece.leads
 
-  fn set_leads(count: LeadCount) {
-    editor.change(it => it.set_leads(count))
-    viewport.reveal_row_once_drawn(editor.actual.span_of(count - 1).first + 1)
+  fn set_leads(count: LeadCount) { editor.change(it => it.set_leads(count)) }
+
+  fn show_last_lead() {
+    viewport.reveal_row_once_drawn(editor.actual.span_of(@leads - 1).first + 1)
+  }
+
+  fn step_to(count: LeadCount) {
+    set_leads(count)
+    show_last_lead()
   }
 
   <div class="counter" role="group" aria-label="Length">
@@ -33,7 +39,7 @@ view LeadCounter() {
       class="icon small"
       aria-label="Remove the last lead"
       disabled={@leads == 1}
-      on.click={set_leads(@leads - 1)}
+      on.click={step_to(@leads - 1)}
     >
       <Icon name={icons.minus}/>
     </button>
@@ -43,6 +49,7 @@ view LeadCounter() {
       least={1}
       most={most_leads}
       on.enter={set_leads(value)}
+      on.confirm={show_last_lead()}
     />
     <span>
       if @leads == 1 { "lead" } else { "leads" }
@@ -51,7 +58,7 @@ view LeadCounter() {
       class="icon small"
       aria-label="Add a lead"
       disabled={@leads == most_leads}
-      on.click={set_leads(@leads + 1)}
+      on.click={step_to(@leads + 1)}
     >
       <Icon name={icons.plus}/>
     </button>
