@@ -1,6 +1,6 @@
 // A press or a drag that comes while a field is half typed.
 import test_tabs { BrowserTab, css, open_tab, role, wait }
-import ./helpers { Hand, aim_at, enter, in_window, leads_with }
+import ./helpers { Hand, aim_at, ending, enter, in_window, leads_with, outcome }
 
 with test_tabs
 
@@ -112,4 +112,32 @@ test "a call that a half-typed entry takes away isn't carried, and nor is one in
   expect tab.count(css(".in-hand")) == 0
   tab.pointer_up()
   expect tab.value("Calling") == calling
+}
+
+fn press_the_first_ending(tab: BrowserTab, hand: Hand) {
+  hand.press(tab, aim_at(tab, ending(1)))
+  hand.release(tab)
+  wait(1s)
+  expect not tab.is_visible("Preview")
+}
+
+test "a press on an ending straight after typing a title saves the one and takes the other" {
+  set_time_limit(120s)
+  tab = in_window(1400, 900)
+  tab.type("Title", "Mine")
+  press_the_first_ending(tab, each(Hand.all))
+  for _ in 0..2 {
+    expect tab.value("Title") == "Mine" and tab.value("Calling") == "W B sB sH"
+    expect outcome(tab) == "Approved: 72 changes in 6 leads"
+    tab.reload()
+  }
+}
+
+test "a press on an ending straight after typing a length takes only the length" {
+  set_time_limit(120s)
+  tab = in_window(1400, 900)
+  tab.type("Leads", "12")
+  press_the_first_ending(tab, each(Hand.all))
+  expect tab.value("Calling") == "W B sB sT /12"
+  expect outcome(tab) == "Not approved: 144 changes in 12 leads"
 }
