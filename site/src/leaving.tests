@@ -141,3 +141,26 @@ test "a press on an ending straight after typing a length takes only the length"
   expect tab.value("Calling") == "W B sB sT /12"
   expect outcome(tab) == "Not approved: 144 changes in 12 leads"
 }
+
+test "a press takes its ending unless the half-typed entry changes the calls or the length" {
+  set_time_limit(5m)
+  taken = "W B sB sH"
+  (field, text, calling) = each(
+    ("Title", "", taken),
+    ("Title", "One call astray ", taken),
+    ("Leads", "06", taken),
+    ("Leads", "many", taken),
+    ("Leads", "5", "W B sB sT"),
+    ("Calling", "w,b,sb,st /6", taken),
+    ("Calling", "WH", taken),
+    ("Calling", "W B sB sT /9", "W B sB sT /9"),
+    ("Last row", "9", taken),
+  )
+
+  tab = in_window(each(683, 1400), 1200)
+  tab.click("Loop")
+  tab.type(field, text)
+  press_the_first_ending(tab, :mouse)
+  expect tab.value("Calling") == calling
+  expect tab.value("Title") == if field == "Title" { text.trim() } else { "One call astray" }
+}
