@@ -84,6 +84,7 @@ Where the brief is silent, the page does this:
 - After any edit, Undo or Redo, the page shows the piece itself and its own verdict. An ending's preview starts only when the pointer moves on it.
 - A title is saved however you leave it. The other fields take effect on Enter or when the focus leaves, so what's half typed in one is dropped by a reload.
 - If a press or a drag is what leaves a half-typed field, the field takes effect as the press ends or the call is lifted, and then the press or the drag acts where it was aimed. The timeline doesn't move meanwhile. If the field took away what was pressed or lifted, nothing more happens. A typed length scrolls to the last lead only on Enter or Tab.
+- A press on an ending saves a half-typed title and takes the ending. If a half-typed length or calling changes the piece, that press takes no ending, since those listed were for the old piece.
 - In a field with nothing half typed, Ctrl+Z and Ctrl+Shift+Z do what the Undo and Redo buttons do. Text is half typed while it differs from what's in force, even if it was refused, and the keys then affect only that text. If they take all of it back and Redo has nothing to do, Ctrl+Shift+Z types it again.
 - All of a browser's tabs show the same piece. An edit in one clears Undo in the others.
 

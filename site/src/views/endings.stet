@@ -9,21 +9,29 @@ import ../state/player
 import ../state/pointer
 import ../state/viewport
 
+fn with_title(take piece: Piece, title: Str) -> Piece {
+  piece.title = title
+  piece
+}
+
 pub view Endings() {
+  // The title has no bearing on the endings, so they stay listed when it changes.
+  live untitled = with_title(editor.piece, "")
+
   // The piece is kept with its endings, so that those of an earlier version are never offered.
   var found: (Piece, List<Ending>)? = none
 
   task search {
-    restart on editor.piece
+    restart on @untitled
 
-    piece = copy editor.piece
+    piece = copy @untitled
     endings = await worker.run(() => suggest_endings(piece)) else suggest_endings(piece)
     @found = (piece, endings)
   }
 
   <section aria-label="Endings">
     <h3>"Short endings"</h3>
-    if @found is some((piece, endings)) and piece == editor.piece {
+    if @found is some((piece, endings)) and piece == @untitled {
       if endings.is_empty() {
         <p>"No short ending was found. Try changing an earlier call, or the pattern."</p>
       } else {
@@ -48,7 +56,7 @@ view Suggestion(ending: Ending) {
   }
 
   fn adopt() {
-    (piece, last_row) = (copy ending.piece, ending.changes)
+    (piece, last_row) = (with_title(ending.piece, editor.piece.title), ending.changes)
     editor.change(it => it = copy piece)
     viewport.reveal_row_once_drawn(last_row)
   }

@@ -49,7 +49,8 @@ pub view Guide() {
       <dt>"Fields"</dt>
       <dd>
         "What you type takes effect on Enter, or when you press or drag something else. That press "
-        "or drag still acts where you aimed it."
+        "or drag still acts where you aimed it. But if a length or a calling changes the piece, that "
+        "press takes no ending, since those listed were for the old piece."
       </dd>
       <dt>"Practice"</dt>
       <dd>
