@@ -90,7 +90,8 @@ Where the brief is silent, the page does this:
 
 ## Limits
 
-- **A damaged save isn't rescued.** If one saved piece can't be read, none is shown. The page warns of that until the next edit, which moves the old text to `pieces.unread` in the browser's storage, where the page can't get at it. No way is known for the page itself to write such a save.
+- **A damaged save isn't rescued.** If one saved piece can't be read, none is shown. The page warns of that until the next edit, which moves the old text to `pieces.unread` in the browser's storage, where the page can't get at it. Opening a link does that at once, so it sets a damaged save aside with no warning. No way is known for the page itself to write such a save.
+- **A reload clears Undo.** Deleting doesn't ask first, so a deleted piece can't be brought back after a reload.
 - **Two tabs that save in the same instant can lose an edit.** That takes saves within about 5 ms of each other.
 
 ## What's proved

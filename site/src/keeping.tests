@@ -88,6 +88,16 @@ test "a deleted piece comes back with Undo" {
   expect tab.value("Title") == "Mine"
 }
 
+test "a deleted piece is gone after a reload, as its message says" {
+  tab = open_tab("/")
+  enter(tab, "Title", "Mine")
+  tab.click("Pieces")
+  tab.click("Delete this piece")
+  expect tab.is_visible("The piece was deleted. Undo will bring it back, but not after a reload.")
+  tab.reload()
+  expect tab.value("Title") == "One call astray" and tab.is_disabled("Undo")
+}
+
 test "two tabs show the same piece, and Undo in one can't erase the other's work" {
   (first, second) = (open_tab("/"), open_tab("/"))
   first.click("Row 24: no call")

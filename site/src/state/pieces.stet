@@ -16,7 +16,7 @@ pub fn open(piece: Piece) {
 pub fn discard() {
   editor.change_shelf(shelf => shelf.discard_open())
   start_afresh()
-  toasts.show("The piece was deleted. Undo will bring it back.")
+  toasts.show("The piece was deleted. Undo will bring it back, but not after a reload.")
 }
 
 fn start_afresh() {
