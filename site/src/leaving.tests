@@ -164,3 +164,10 @@ test "a press takes its ending unless the half-typed entry changes the calls or 
   expect tab.value("Calling") == calling
   expect tab.value("Title") == if field == "Title" { text.trim() } else { "One call astray" }
 }
+
+test "a press on a repeat that a half-typed entry takes away doesn't go to the one in its place" {
+  tab = in_window(1400, 900)
+  tab.type("Calling", "W /8")
+  tab.click("Rows 60–71")
+  expect tab.is_visible("Row 72 is row 12 again") and tab.is_visible("Row 0 of 96")
+}

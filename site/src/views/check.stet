@@ -28,7 +28,7 @@ view Repeats() {
   <section aria-label="Repeated rows">
     <h3>"Repeated rows"</h3>
     <ul>
-      for index, stretch in @stretches.first_items(most_listed) key index {
+      for stretch in @stretches.first_items(most_listed) key stretch.from.again {
         <li><StretchLine stretch={stretch}/></li>
       }
     </ul>
