@@ -14,7 +14,8 @@ The page opens on a piece that's one move from being right. Drag its last single
 - **Calls.** Drag a bob or a single onto a lead, or press the + under it. Drag one back to the tray to remove it. The arrow keys move the call that has the focus.
 - **Calling.** Type the calls by position, such as `3(W 3H)`, and read any piece that way. See below.
 - **Pattern.** Press between two places to swap them, or type the pairs, such as `1-2 3-4`. Place notation works too. Edit the lead "with a bob" or "with a single" to say what that call does, and it's then allowed wherever it differs from the plain lead.
-- **Check** lists the repeated rows and suggests short endings. Point at an ending to see it, and press to take it.
+- **Check** lists the repeated rows and suggests short endings. Move the pointer on an ending to see it, and press to take it.
+- **Undo** and **Redo** give back the whole piece, by their buttons or by Ctrl+Z and Ctrl+Shift+Z, even in a field.
 - **Play** rings the piece and traces the bell that you pick. **Loop** repeats any range of rows, and can leave your bell silent.
 - **Call sheet** prints the calls.
 - **Pieces** has fourteen methods, some examples and your own work, which is saved in the browser. The link button copies a piece to send to someone.
@@ -80,7 +81,7 @@ Where the brief is silent, the page does this:
 - Playback that's outside a loop starts afresh from the loop's first row, at that row's own stroke. That's at once if a row outside is picked, and when the row ends if the loop is moved off it.
 - On an odd number of bells, one more is heard at the end of every row. It isn't part of the rows.
 - The calls stay in view as a long lead scrolls, unless it has more than four call points.
-- Pointing at an ending or carrying a call moves nothing on the page, at any width from 320 pixels. The verdict takes the same room whatever it says, the timeline always has its scrollbar, and playback doesn't scroll it during a drag. Holding a call near its edge does.
+- Pointing at an ending or carrying a call doesn't shift the endings, the tray or the timeline's frame, at any width from 320 pixels. The verdict takes the same room whatever it says, the timeline always has its scrollbar, and playback doesn't scroll it during a drag. Holding a call near its edge does.
 - After any edit, Undo or Redo, the page shows the piece itself and its own verdict. An ending's preview starts only when the pointer moves on it.
 - A title is saved however you leave it. The other fields take effect on Enter or when the focus leaves, so what's half typed in one is dropped by a reload.
 - If a press or a drag is what leaves a half-typed field, the field takes effect as the press ends or the call is lifted, and then the press or the drag acts where it was aimed. The timeline doesn't move meanwhile. If the field took away what was pressed or lifted, nothing more happens. A typed length scrolls to the last lead only on Enter or Tab.
@@ -153,8 +154,9 @@ All the rest, in these ways:
 - The call sheet is measured on up to twelve bells, on screens from 320 pixels wide, and with its print styles at the widths of A5 and A4.
 - Runs of presses are made on the page in drawn patterns. Each press is compared with typing its result, and so is the number of calls that it says were dropped. Each way of ending a run is tried.
 - The page tests drag by mouse and finger, interrupt drags, read back the rows, lines and call sheet, check that the playhead stays in view, and check the order, pitch and timing of the blows, with each gap in a loop. Nine made-up pieces, one for each number of bells, are also opened, saved, passed on and printed.
+- The page is measured under previews at 22 widths from 320 to 1400 pixels, and so are a short verdict and a very long one. A press or a drag after half typing is compared with the same after Enter, by mouse and by finger. The keys for Undo and Redo are compared with the buttons, in each kind of field. Each way of changing the piece is tried with the pointer resting on an ending.
 
-Nothing tests what the bells sound like. Two tabs are tested taking turns, and not saving at the same instant, since a browser has no lock on its storage.
+Nothing tests what the bells sound like. The tests' browser draws no scrollbars, so that those don't move the page was only checked by hand. Two tabs are tested taking turns, and not saving at the same instant, since a browser has no lock on its storage.
 
 ## The code
 
