@@ -1,8 +1,7 @@
 // Nothing moves from under the pointer while an ending is pointed at or a call is carried.
 import test_tabs { BrowserTab, becomes_true, css, open_tab, wait }
-import ./helpers { Hand, Silence, aim_at, ending, expect_still, in_window, outcome }
+import ./helpers { Hand, Silence, aim_at, ending, expect_still, from_link, in_window, outcome }
 import ./rules/library { called, first_piece }
-import ./rules/link
 import ./rules/piece { Piece }
 import ./rules/sketches { unfinished_piece }
 import ./rules/written { Written }
@@ -46,13 +45,11 @@ const widths = [
   1140, 1200, 1400,
 ]
 
-fn opened(piece: Piece) -> BrowserTab { open_tab("/#{link.fragment_for(piece)}") }
-
 const controls = "main > *, #tray, .ending"
 
 test "no preview moves or resizes any part of the page, at any width" {
   set_time_limit(10m)
-  tab = opened(each(first_piece(), called("Little Bob Maximus", "BPPS")))
+  tab = from_link(each(first_piece(), called("Little Bob Maximus", "BPPS")))
   expect becomes_true(60s, () => tab.count(css(".ending")) > 0)
   for width in widths {
     tab.resize(width, 2400)
@@ -94,7 +91,7 @@ fn verdict_heights(tab: BrowserTab) -> List<F64> {
 test "the verdict takes the same room whatever it says, and all of it can be read" {
   set_time_limit(10m)
   heights = verdict_heights(open_tab("/"))
-  tab = opened(
+  tab = from_link(
     if each(true, false) { with_the_longest_verdict() } else { called("Plain Bob Minor", "B") }
   )
   expect verdict_heights(tab) == heights

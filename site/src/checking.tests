@@ -1,46 +1,40 @@
-import test_tabs { BrowserTab, css, open_tab, wait }
-import ./helpers { Aim, Hand, aim_at, calls, ending, enter, in_window, verdict }
+import test_tabs { css, open_tab, wait }
+import ./helpers {
+  Aim, Hand, aim_at, calls, ending, enter, in_window, verdict, with_endings_listed,
+}
 
 with test_tabs
 
-const first_ending = "li:first-child > .ending"
-
-fn opened() -> BrowserTab {
-  tab = open_tab("/")
-  wait(1s)
-  tab
-}
-
 test "an ending is shown while it's pointed at, and taken when it's pressed" {
-  tab = opened()
-  expect tab.texts(css("{first_ending} :is(.lead-in, .length, .calls)"))
+  tab = with_endings_listed()
+  expect tab.texts(ending(1, part: ":is(.lead-in, .length, .calls)"))
     == ["After lead 4, ring", "72 changes", "Plain", "Single sH"]
-  tab.hover(css(first_ending))
+  tab.hover(ending(1))
   expect calls(tab) == "BPBSPS" and verdict(tab) == "Approved"
   tab.hover(css("h1"))
   expect calls(tab) == "BPBSSP" and tab.is_disabled("Undo")
-  tab.click(css(first_ending))
+  tab.click(ending(1))
   expect calls(tab) == "BPBSPS" and tab.is_visible("Ready to ring")
   tab.click("Undo")
   expect calls(tab) == "BPBSSP" and verdict(tab) == "Not approved"
 }
 
 test "an ending's positions are the traced bell's, and the timeline previews them" {
-  tab = opened()
+  tab = with_endings_listed()
   tab.click("Trace bell 2")
-  expect tab.texts(css("{first_ending} .calls")) == ["Plain", "Single sB"]
-  tab.hover(css(first_ending))
+  expect tab.texts(ending(1, part: ".calls")) == ["Plain", "Single sB"]
+  tab.hover(ending(1))
   expect tab.texts(css(".spot .position")) == ["I", "H", "sW", "sB"]
 }
 
 test "the endings follow the piece, and those of an earlier version aren't offered" {
-  tab = opened()
-  tab.hover(css(first_ending))
+  tab = with_endings_listed()
+  tab.hover(ending(1))
   tab.press_in("Row 24: no call", "enter")
   expect calls(tab) == "BBBSSP" and tab.count(css(".ending")) == 0
   wait(1s)
   expect tab.texts(css(".lead-in, .length")) == ["Stop when it comes home in lead 3", "36 changes"]
-  tab.click(css(first_ending))
+  tab.click(ending(1))
   expect calls(tab) == "BBB" and verdict(tab) == "Approved"
 }
 
@@ -93,14 +87,14 @@ test "whatever happens under a pointer that's still, the verdict is the piece's 
 }
 
 test "the repeats are listed in stretches, which lead to their rows" {
-  tab = opened()
+  tab = with_endings_listed()
   expect tab.texts(css("[aria-label='Repeated rows'] li")) == ["Rows 60–71 repeat rows 24–35"]
   tab.click("rows 24–35")
   expect tab.texts(css(".current .count")) == ["24"]
 }
 
 test "a pattern that doubles back is said to, and gets no ending" {
-  tab = opened()
+  tab = with_endings_listed()
   tab.click("Clear calls")
   enter(tab, "Leads", "1")
   tab.click("Pattern")

@@ -1,6 +1,5 @@
 import test_tabs { BrowserTab, css, open_tab, wait }
-import ./helpers { calls, open_piece, row, verdict }
-import ./rules/link
+import ./helpers { calls, from_link, open_piece, row, verdict }
 import ./rules/written { Written }
 
 with test_tabs
@@ -136,7 +135,7 @@ fn with_a_late_bob(calling: Str) -> BrowserTab {
     calls: calling,
   }
 
-  open_tab("/#{link.fragment_for(written.piece() else panic("it's well written"))}")
+  from_link(written.piece() else panic("it's well written"))
 }
 
 test "a call that's held still stays on its spot, though its line is drawn further down" {

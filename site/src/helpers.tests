@@ -1,7 +1,9 @@
 // Helpers that the page tests share.
 import json
-import test_tabs { BoundingBox, BrowserTab, css, open_tab, wait }
+import test_tabs { BoundingBox, BrowserTab, css, open_blank_tab, open_tab, wait }
+import ./rules/link
 import ./rules/method { Call }
+import ./rules/piece { Piece }
 import ./rules/shelf { Shelf }
 import ./state/speaker { Speaker }
 
@@ -25,9 +27,39 @@ pub fn open_piece(tab: BrowserTab, submenu: Str, title: Str) {
   tab.click(css("[role=menuitem]", showing: title))
 }
 
+pub fn link_to(piece: Piece) -> Text { "/#{link.fragment_for(piece)}" }
+
+pub fn from_link(piece: Piece) -> BrowserTab { open_tab(link_to(piece)) }
+
+// The page as it opens at this address, with this text in place of the saved pieces.
+pub fn from_stored_text(text: Str, address: Str = "/") -> BrowserTab {
+  tab = open_blank_tab()
+  tab.store(:local, "pieces", text)
+  tab.visit(address)
+  tab
+}
+
+pub fn from_save(piece: Piece) -> BrowserTab {
+  from_stored_text(json.encode(Shelf { open: piece }))
+}
+
 pub fn in_method(title: Str) -> BrowserTab {
   tab = open_tab("/")
   open_piece(tab, "New, in a method", title)
+  tab
+}
+
+// The first piece, with the pattern's panel showing.
+pub fn in_pattern_panel() -> BrowserTab {
+  tab = open_tab("/")
+  tab.click("Pattern")
+  tab
+}
+
+// The first piece, once its endings are listed.
+pub fn with_endings_listed() -> BrowserTab {
+  tab = open_tab("/")
+  wait(1s)
   tab
 }
 
@@ -39,7 +71,10 @@ pub fn in_window(width: Int, height: Int) -> BrowserTab {
   tab
 }
 
-pub fn ending(number: Int) -> Text { css("li:nth-child({number}) > .ending") }
+// A suggested ending, or what a selector matches inside it.
+pub fn ending(number: Int, part: Str = "") -> Text {
+  css("li:nth-child({number}) > .ending {part}")
+}
 
 // A place to aim at, measured from the page's corner. It stays behind if what was there moves.
 pub data Aim { x: F64, y: F64 }
@@ -88,9 +123,16 @@ pub fn expect_still(tab: BrowserTab, selector: Str, before: [BoundingBox]) {
 
 pub fn outcome(tab: BrowserTab) -> Text { tab.texts(css(".verdict h2, #length")).join(": ") }
 
+// It's none until the first edit.
+pub fn stored_text(tab: BrowserTab) -> Text? { tab.stored(:local, "pieces") }
+
+pub fn saved_shelf(tab: BrowserTab) -> Shelf { json.decode<Shelf>(stored_text(tab) else "") }
+
+pub fn saved_piece(tab: BrowserTab) -> Piece { saved_shelf(tab).open }
+
 // The timeline draws only the leads near the window, so this reads what was saved.
 pub fn leads_with(tab: BrowserTab, call: Call) -> List<Int> {
-  piece = json.decode<Shelf>(tab.stored(:local, "pieces") else "").open
+  piece = saved_piece(tab)
   piece.calls.keys().filter(spot => piece.calls[spot] == call).map(spot => spot.lead + 1).sorted()
 }
 

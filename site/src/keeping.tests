@@ -1,6 +1,5 @@
-import json
-import test_tabs { BrowserTab, css, open_blank_tab, open_tab, wait }
-import ./helpers { calls, enter, open_piece, verdict }
+import test_tabs { css, open_tab, wait }
+import ./helpers { calls, enter, from_save, from_stored_text, open_piece, saved_shelf, verdict }
 import ./rules/shelf { Shelf }
 import ./rules/sketches { scrambled_piece }
 
@@ -46,12 +45,10 @@ test "however a person leaves the title, what they typed is saved" {
 test "a made-up piece that was saved is opened, and saved again with only the edit" {
   set_time_limit(120s)
   var shelf = Shelf { open: scrambled_piece(each(0..9)) }
-  tab = open_blank_tab()
-  tab.store(:local, "pieces", json.encode(shelf))
-  tab.visit("/")
+  tab = from_save(shelf.open)
   enter(tab, "Title", "After")
   shelf.open.title = "After"
-  expect json.decode<Shelf>(tab.stored(:local, "pieces") else "") == shelf
+  expect saved_shelf(tab) == shelf
 }
 
 test "opening another piece puts by one that was worked on, and no other" {
@@ -127,9 +124,7 @@ test "two tabs that take turns with no pause lose no edit" {
 }
 
 test "a damaged save is reported, and the page still works" {
-  tab = open_blank_tab()
-  tab.store(:local, "pieces", `{"open":{"title":"","bells":3}}`)
-  tab.visit("/")
+  tab = from_stored_text(`{"open":{"title":"","bells":3}}`)
   expect calls(tab) == "BPBSSP"
   expect tab.is_visible("Your saved pieces couldn't be read, so this is an example.")
 }

@@ -1,6 +1,6 @@
 // A press or a drag that comes while a field is half typed.
 import test_tabs { BrowserTab, css, open_tab, role, wait }
-import ./helpers { Hand, aim_at, ending, enter, in_window, leads_with, outcome }
+import ./helpers { Hand, aim_at, ending, enter, in_window, leads_with, outcome, stored_text }
 
 with test_tabs
 
@@ -97,9 +97,7 @@ test "after any half-typed entry, a press or a drag does what it would after Ent
 }
 
 // The saved pieces, and whether the guide is open.
-fn result_in(tab: BrowserTab) -> (Text?, Int) {
-  (tab.stored(:local, "pieces"), tab.count(role(:dialog)))
-}
+fn result_in(tab: BrowserTab) -> (Text?, Int) { (stored_text(tab), tab.count(role(:dialog))) }
 
 test "a call that a half-typed entry takes away isn't carried, and nor is one in its place" {
   set_time_limit(120s)

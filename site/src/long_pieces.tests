@@ -1,9 +1,8 @@
 import codec
 import json
-import test_tabs { BrowserTab, becomes_true, css, open_blank_tab, open_tab, wait }
-import ./helpers { enter, open_piece, verdict }
+import test_tabs { BrowserTab, becomes_true, css, open_tab, wait }
+import ./helpers { enter, from_save, open_piece, saved_piece, verdict }
 import ./rules/library { called, plain_courses }
-import ./rules/shelf { Shelf }
 import ./rules/written { Written, write }
 
 with test_tabs
@@ -24,12 +23,7 @@ test "a piece of a peal's length can be edited at its far end" {
 
 test "a long piece's calls are all printed" {
   set_time_limit(120s)
-  tab = open_blank_tab()
-  tab.store(:local, "pieces", json.encode(Shelf {
-    open: called("Plain Bob Minor", "B".repeat(300)),
-  }))
-
-  tab.visit("/")
+  tab = from_save(called("Plain Bob Minor", "B".repeat(300)))
   tab.set_printing(true)
   expect tab.texts(css("tbody td:first-child")) == List.filled_by(300, i => "{i + 1}")
 }
@@ -86,8 +80,7 @@ test "a peal of Little Bob can be typed, and all of its calling and its sheet ca
   tab.resize(1400, 900)
   open_piece(tab, "New, in a method", "Little Bob Maximus")
   enter(tab, "Calling", peal_calling)
-  saved = json.decode<Shelf>(tab.stored(:local, "pieces") else "").open
-  expect write(saved).calls == ("P".repeat(10) + "B" + "P".repeat(9) + "S").repeat(30)
+  expect write(saved_piece(tab)).calls == ("P".repeat(10) + "B" + "P".repeat(9) + "S").repeat(30)
   if each(false, true) { tab.reload() }
   tab.click("Call sheet")
   expect tab.texts(css("#length")) == ["5,040 changes in 630 leads"] and verdict(tab) == "Approved"

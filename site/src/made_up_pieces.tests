@@ -1,9 +1,7 @@
 // No claim says what a view draws, so these read the page back against the proved rules.
-import test_tabs { BrowserTab, css, open_tab }
-import ./helpers { calls, enter, verdict }
+import test_tabs { css }
+import ./helpers { calls, enter, from_link, verdict }
 import ./rules/calling { calling_of }
-import ./rules/link
-import ./rules/piece { Piece }
 import ./rules/ringing { ring }
 import ./rules/sketches { every_spot, scrambled_piece }
 import ./rules/words { words_of }
@@ -11,14 +9,12 @@ import ./rules/written { write }
 
 with test_tabs
 
-fn opened(piece: Piece) -> BrowserTab { open_tab("/#{link.fragment_for(piece)}") }
-
 test "the timeline shows every row and call, and marks just the rows that are rung twice" {
   set_time_limit(120s)
   piece = scrambled_piece(each(0..9))
   ringing = ring(piece)
   rows = ringing.rows.map(row => row.text())
-  tab = opened(piece)
+  tab = from_link(piece)
   expect tab.texts(css(".line:not(.carried) .bells")) == rows
   expect calls(tab) == write(piece).calls
 
@@ -31,7 +27,7 @@ test "the timeline shows every row and call, and marks just the rows that are ru
 test "a call's line is above the first change that it alters, and an empty point's above its first" {
   set_time_limit(120s)
   piece = scrambled_piece(each(0..9))
-  tab = opened(piece)
+  tab = from_link(piece)
   for spot in every_spot(piece) {
     var step = piece.method.points[spot.point].first
     if piece.call_at(spot) is some(call) {
@@ -46,7 +42,7 @@ test "a call's line is above the first change that it alters, and an empty point
 test "the printed sheet has every cue, for whichever bell is traced" {
   set_time_limit(120s)
   piece = scrambled_piece(each(0..9))
-  tab = opened(piece)
+  tab = from_link(piece)
   tab.click("Trace bell 3")
   tab.set_printing(true)
   cues = calling_of(ring(piece), 3)
@@ -59,7 +55,7 @@ test "the printed sheet has every cue, for whichever bell is traced" {
 
 test "typing the calling that the page wrote brings back the rows and the rung calls" {
   set_time_limit(120s)
-  tab = opened(scrambled_piece(each(0..9)))
+  tab = from_link(scrambled_piece(each(0..9)))
   tab.click("Trace bell 3")
   drawn = css(".line .bells, .spot:not(.unrung)")
   (calling, before) = (tab.value("Calling"), tab.texts(drawn))

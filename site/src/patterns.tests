@@ -1,16 +1,10 @@
-import test_tabs { BrowserTab, css, open_tab, role, wait }
-import ./helpers { calls, enter, row, verdict }
+import test_tabs { BrowserTab, css, role, wait }
+import ./helpers { calls, enter, in_pattern_panel, row }
 
 with test_tabs
 
-fn opened() -> BrowserTab {
-  tab = open_tab("/")
-  tab.click("Pattern")
-  tab
-}
-
 test "pressing between two places swaps them, and releases their other partners" {
-  tab = opened()
+  tab = in_pattern_panel()
   expect tab.is_visible("Plain Bob Minor") and tab.value("Pairs of change 2") == "2-3 4-5"
   tab.click("Change 1: swap 2 and 3")
   expect tab.value("Pairs of change 1") == "2-3 5-6" and row(tab, 1) == "132465"
@@ -25,7 +19,7 @@ test "pressing between two places swaps them, and releases their other partners"
 }
 
 test "typed pairs are rung, unless they'd break the rules" {
-  tab = opened()
+  tab = in_pattern_panel()
   enter(tab, "Pairs of change 1", "1-3")
   expect tab.texts(css("small[role=alert]"))
     == ["A bell moves one place at most, so 1 and 3 can't swap."]
@@ -38,14 +32,14 @@ test "typed pairs are rung, unless they'd break the rules" {
 }
 
 test "a half-typed mistake doesn't follow the person to another version of the lead" {
-  tab = opened()
+  tab = in_pattern_panel()
   enter(tab, "Pairs of change 1", "1-")
   tab.click("With a bob")
   expect tab.value("Pairs of change 1") == "1-2 3-4 5-6"
 }
 
 test "giving the bob another change allows it at a new point, where a single still can't go" {
-  tab = opened()
+  tab = in_pattern_panel()
   tab.click("With a bob")
   expect tab.value("Pairs of change 12") == "2-3 5-6" and tab.texts(css(".altered .step")) == ["12"]
   enter(tab, "Pairs of change 6", "1-2 4-5")
@@ -56,7 +50,7 @@ test "giving the bob another change allows it at a new point, where a single sti
 }
 
 test "an edit that leaves no place for calls says so" {
-  tab = opened()
+  tab = in_pattern_panel()
   tab.click("Remove change 12")
   expect tab.is_visible("That left no place for 4 calls. Undo will put things back.")
   expect tab.texts(css("#tray-hint")) == ["This pattern has no calls yet."]
@@ -65,7 +59,7 @@ test "an edit that leaves no place for calls says so" {
 }
 
 test "place notation replaces the lead" {
-  tab = opened()
+  tab = in_pattern_panel()
   enter(tab, "Place notation", "x17")
   expect tab.is_visible("“7” isn't a place on 6 bells.")
   enter(tab, "Place notation", "x36x14x12x36x14x56,12")
@@ -74,7 +68,7 @@ test "place notation replaces the lead" {
 }
 
 test "the number of bells can change while they're ringing" {
-  tab = opened()
+  tab = in_pattern_panel()
   tab.click("Trace bell 6")
   tab.click("Play")
   wait(600ms)
@@ -96,7 +90,7 @@ fn versions_of(tab: BrowserTab, change: Int) -> List<Text> {
 }
 
 test "Plain Bob Minor's calls are those of Plain Bob Major once there are eight bells" {
-  tab = opened()
+  tab = in_pattern_panel()
   tab.type("Bells", "8 bells")
   expect tab.value("Place notation") == "x18x18x18x18x18x12"
   expect versions_of(tab, 12) == ["3-4 5-6 7-8", "2-3 5-6 7-8", "5-6 7-8"]
@@ -106,7 +100,7 @@ test "Plain Bob Minor's calls are those of Plain Bob Major once there are eight 
 }
 
 test "bells that are added one by one give the same lead, and can be taken away again" {
-  tab = opened()
+  tab = in_pattern_panel()
   tab.type("Bells", "7 bells")
   expect versions_of(tab, 12)[1] == "2-3 5-6" and tab.value("Pairs of change 2") == "2-3 4-5 6-7"
   tab.type("Bells", "8 bells")
@@ -117,7 +111,7 @@ test "bells that are added one by one give the same lead, and can be taken away 
 }
 
 test "a call's line is just above the first row that it alters, which may be late in its point" {
-  tab = opened()
+  tab = in_pattern_panel()
   tab.click("With a single")
   enter(tab, "Pairs of change 11", "1-2 5-6")
   for (lead, row_below) in [(1, 12), (4, 47), (2, 23)] {

@@ -1,21 +1,12 @@
 // A change that's altered by several presses, which may pass through what a call rings.
-import json
-import test_tabs { BrowserTab, open_blank_tab, open_tab, wait }
-import ./helpers { calls, enter, row }
-import ./rules/link
+import test_tabs { BrowserTab, open_tab, wait }
+import ./helpers { calls, enter, from_save, in_pattern_panel, link_to, row, saved_piece }
 import ./rules/method { Call }
 import ./rules/piece { Piece, Spot }
 import ./rules/reshaping { Reshaped, with_change }
-import ./rules/shelf { Shelf }
 import ./rules/sketches { Sketch }
 
 with test_tabs
-
-fn opened() -> BrowserTab {
-  tab = open_tab("/")
-  tab.click("Pattern")
-  tab
-}
 
 // Presses between this place and the next.
 fn press(tab: BrowserTab, place: Int, change: Int = 12) {
@@ -23,7 +14,7 @@ fn press(tab: BrowserTab, place: Int, change: Int = 12) {
 }
 
 test "a plain change that's pressed through the bob's keeps the bob and its calls" {
-  tab = opened()
+  tab = in_pattern_panel()
   press(tab, 2)
   expect tab.is_visible("That left no place for 2 calls. Undo will put things back.")
   press(tab, 4)
@@ -39,16 +30,12 @@ test "a plain change that's pressed through the bob's keeps the bob and its call
 }
 
 test "a single that's pressed through the plain change keeps its calls" {
-  tab = opened()
+  tab = in_pattern_panel()
   tab.click("With a single")
   press(tab, 3)
   press(tab, 5)
   expect tab.value("Pairs of change 12") == "3-4"
   expect calls(tab) == "BPBSSP" and row(tab, 48) == "165342"
-}
-
-fn saved(tab: BrowserTab) -> Piece {
-  json.decode<Shelf>(tab.stored(:local, "pieces") else "").open
 }
 
 // The spots whose calls outlast the edit, which are those that have a place and no later rival.
@@ -74,9 +61,7 @@ test "in any pattern, each press of a run gives what typing would, and says what
   calls = sketch.calls + [some(Call.bob), some(Call.single), some(Call.bob)]
   before = Sketch { title: "", bells: 4, steps, leads: 4, calls }.piece()
   index = Int(pick) % steps.size
-  tab = open_blank_tab()
-  tab.store(:local, "pieces", json.encode(Shelf { open: before }))
-  tab.visit("/")
+  tab = from_save(before)
   tab.click("Pattern")
   if version is some(call) { tab.click("With a {call.name}") }
 
@@ -88,7 +73,7 @@ test "in any pattern, each press of a run gives what typing would, and says what
     edited = with_change(before.method, index, version, change) else panic("the change fits")
     var typed = copy before
     typed.set_method(edited)
-    expect saved(tab) == typed
+    expect saved_piece(tab) == typed
 
     kept = survivors(before, edited)
     dropped = placed.count(spot => not kept.has(spot))
@@ -100,7 +85,7 @@ test "in any pattern, each press of a run gives what typing would, and says what
 }
 
 test "a press that brings back as many calls as it drops still says so" {
-  tab = opened()
+  tab = in_pattern_panel()
   press(tab, 2)
   wait(1m)
   expect not tab.is_visible("That left no place for 2 calls. Undo will put things back.")
@@ -110,7 +95,7 @@ test "a press that brings back as many calls as it drops still says so" {
 }
 
 test "a run goes on after a look at another version of the lead, or at another panel" {
-  tab = opened()
+  tab = in_pattern_panel()
   press(tab, 2)
   for place in ["With a bob", "Plain lead", "Call sheet", "Pattern"] { tab.click(place) }
 
@@ -133,9 +118,9 @@ type Interruption =
 // Each leaves the piece as the first press did, so nothing but the interruption itself can tell.
 test "anything else that's done between two presses ends their run" {
   set_time_limit(120s)
-  tab = opened()
+  tab = in_pattern_panel()
   press(tab, 2)
-  pressed = saved(tab)
+  pressed = saved_piece(tab)
   match each(Interruption.all) {
     :other_change => for _ in 0..2 { press(tab, 1, change: 1) }
     :other_version => {
@@ -151,7 +136,7 @@ test "anything else that's done between two presses ends their run" {
       tab.click("Undo")
     }
     :undo_and_redo => for button in ["Undo", "Redo"] { tab.click(button) }
-    :opening => tab.visit("/#{link.fragment_for(pressed)}")
+    :opening => tab.visit(link_to(pressed))
     :other_tab => {
       other = open_tab("/")
       for label in ["Row 72: no call", "Undo"] { other.click(label) }
@@ -160,7 +145,7 @@ test "anything else that's done between two presses ends their run" {
   }
 
   wait(1s)
-  expect saved(tab) == pressed
+  expect saved_piece(tab) == pressed
   tab.click("Pattern")
   press(tab, 4)
   expect tab.value("Pairs of change 12") == "2-3 4-5" and calls(tab) == "PPPSSP"

@@ -1,6 +1,5 @@
 import test_tabs { BrowserTab, becomes_true, css, open_tab, wait }
-import ./helpers { enter, open_piece }
-import ./rules/link
+import ./helpers { enter, from_link, link_to, open_piece }
 import ./rules/piece { Piece }
 import ./rules/written { Written }
 
@@ -18,10 +17,6 @@ fn hunt(bells: Int, changes: Int, points: Int) -> Piece {
   written.piece() else panic("it's well written")
 }
 
-fn opened(bells: Int, changes: Int, points: Int) -> BrowserTab {
-  open_tab("/#{link.fragment_for(hunt(bells, changes, points))}")
-}
-
 // The whole of the playhead's row is between the timeline's top and bottom, and no call covers it.
 fn shows_playhead(tab: BrowserTab) -> Bool {
   (row, frame) = (tab.bounding_box(css(".current rect")), tab.bounding_box(css("#timeline")))
@@ -31,7 +26,7 @@ fn shows_playhead(tab: BrowserTab) -> Bool {
 }
 
 test "the playhead isn't hidden behind the calls of a lead that has six points" {
-  tab = opened(6, 24, 6)
+  tab = from_link(hunt(6, 24, 6))
   tab.resize(1280, 720)
   for _ in 0..10 { tab.press_in("Playhead", "right") }
   wait(1s)
@@ -39,7 +34,7 @@ test "the playhead isn't hidden behind the calls of a lead that has six points" 
 }
 
 test "the rows can be seen in a lead that has as many points as it can" {
-  tab = opened(6, 64, 32)
+  tab = from_link(hunt(6, 64, 32))
   wait(1s)
   expect shows_playhead(tab)
 }
@@ -55,7 +50,7 @@ test "the playhead shows in every row of a lead, whatever the calls and the wind
     (12, 8, laptop),
   )
 
-  tab = opened(bells, 16, points)
+  tab = from_link(hunt(bells, 16, points))
   tab.resize(width, height)
   for _ in 0..17 {
     tab.press_in("Playhead", "right")
@@ -64,7 +59,7 @@ test "the playhead shows in every row of a lead, whatever the calls and the wind
 }
 
 test "a piece that's opened from a link starts at the top of its first lead" {
-  tab = opened(6, 24, 1)
+  tab = from_link(hunt(6, 24, 1))
   wait(1s)
   expect shows_playhead(tab)
   expect tab.bounding_box(css("#lead-1")).x >= tab.bounding_box(css("#timeline")).x
@@ -75,11 +70,11 @@ type Arrival = link_in_a_new_tab | link_in_this_tab | menu | reload | deletion
 test "however a piece is arrived at, its opening row is in view" {
   set_time_limit(120s)
   arrival = each(Arrival.all)
-  tab = opened(6, 64, 1)
+  tab = from_link(hunt(6, 64, 1))
   if arrival != :link_in_a_new_tab { tab.press_in("Playhead", "end") }
   match arrival {
     :link_in_a_new_tab => {}
-    :link_in_this_tab => tab.visit("/#{link.fragment_for(hunt(12, 32, 4))}")
+    :link_in_this_tab => tab.visit(link_to(hunt(12, 32, 4)))
     :menu => open_piece(tab, "Examples", "Every row of Cambridge Minor")
     :reload => tab.reload()
     :deletion => {

@@ -1,4 +1,4 @@
-import test_tabs { css, open_tab, wait }
+import test_tabs { open_tab, wait }
 import ./helpers { calls, enter, open_piece }
 import ./rules/link
 import ./rules/sketches { scrambled_piece }

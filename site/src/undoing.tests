@@ -1,6 +1,6 @@
 // Undo and Redo by the keys, with the focus in a field.
 import test_tabs { BrowserTab, css, open_tab }
-import ./helpers { Hand, aim_at, enter, leads_with, open_piece, outcome }
+import ./helpers { Hand, aim_at, enter, leads_with, open_piece, outcome, stored_text }
 
 with test_tabs
 
@@ -61,10 +61,8 @@ fn with_history(browser: Str) -> BrowserTab {
   tab
 }
 
-fn saved(tab: BrowserTab) -> Text? { tab.stored(:local, "pieces") }
-
 fn state_of(tab: BrowserTab) -> (Text?, List<Text>) {
-  (saved(tab), Field.all.map(field => tab.value(field.label)))
+  (stored_text(tab), Field.all.map(field => tab.value(field.label)))
 }
 
 type Before = nothing | entered | retyped | taken_back
@@ -100,7 +98,7 @@ test "in any field with something half typed, the keys change that text and noth
   before = state_of(tab)
   tab.type(field.label, "7")
   tab.press("ctrl+shift+z")
-  expect saved(tab) == before.0 and tab.value(field.label) == "7"
+  expect stored_text(tab) == before.0 and tab.value(field.label) == "7"
   tab.press("ctrl+z")
   expect state_of(tab) == before
   tab.click(css("h1"))
