@@ -32,8 +32,7 @@ test "the tray and the timeline hold still while a call is held over the tray" {
   set_time_limit(240s)
   (tab, hand) = (in_window(each(1024, 683), 768), each(Hand.all))
   (tray, before) = (aim_at(tab, css("#tray")), tab.bounding_boxes(css("#tray, #timeline")))
-  hand.press(tab, aim_at(tab, "Row 12: Bob"))
-  hand.move(tab, tray)
+  hand.carry(tab, "Row 12: Bob", tray)
   expect_still(tab, "#tray, #timeline", before)
   hand.release(tab)
   expect tab.value("Calling") == "B sB sT /6"
@@ -65,7 +64,7 @@ test "no preview moves or resizes any part of the page, at any width" {
       expect tab.bounding_boxes(css(controls)) == before and tab.is_visible("Preview")
     }
 
-    tab.pointer_up()
+    Hand.mouse.release(tab)
   }
 }
 
@@ -95,8 +94,7 @@ test "the verdict takes the same room whatever it says, and all of it can be rea
     if each(true, false) { with_the_longest_verdict() } else { called("Plain Bob Minor", "B") }
   )
   expect verdict_heights(tab) == heights
-  Hand.mouse.press(tab, aim_at(tab, "New single"))
-  Hand.mouse.move(tab, aim_at(tab, css("#lead-1")))
+  Hand.mouse.carry(tab, "New single", aim_at(tab, css("#lead-1")))
   expect tab.is_visible("Preview")
   expect verdict_heights(tab) == heights
 }
@@ -107,8 +105,7 @@ test "playback doesn't scroll the timeline while a call is carried, even off the
   tab.click(css("#row-24"))
   tab.click("Play")
   before = tab.bounding_boxes(css(".spot"))
-  Hand.mouse.press(tab, aim_at(tab, "New bob"))
-  Hand.mouse.move(tab, aim_at(tab, css(".overview")))
+  Hand.mouse.carry(tab, "New bob", aim_at(tab, css(".overview")))
   wait(2s)
   expect tab.texts(css("#position")) == ["Row 25 of 72"]
   expect tab.bounding_boxes(css(".spot")) == before

@@ -42,7 +42,7 @@ test "undoing an ending with the mouse still shows the false piece, until the mo
   tab = in_window(1400, 900)
   aim = aim_at(tab, ending(1))
   Hand.mouse.press(tab, aim)
-  tab.pointer_up()
+  Hand.mouse.release(tab)
   tab.press("ctrl+z")
   wait(1s)
   expect tab.count(css(".ending")) == 4 and tab.value("Calling") == "W B sB sT /6"

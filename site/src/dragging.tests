@@ -1,23 +1,16 @@
 import test_tabs { BrowserTab, css, open_tab, wait }
-import ./helpers { calls, from_link, open_piece, row, verdict }
+import ./helpers { Hand, aim_in, calls, from_link, open_piece, row, verdict }
 import ./rules/written { Written }
 
 with test_tabs
 
-fn carry(tab: BrowserTab, call: Str, over: Str) {
-  tab.hover(call)
-  tab.pointer_down()
-  tab.point_at(css(over), 40.0, 20.0)
-  tab.point_at(css(over), 42.0, 20.0)
-}
-
 test "the page shows what a drop would do, and the drop is one step to undo" {
   tab = open_tab("/")
-  carry(tab, "Row 60: Single", "#lead-2")
+  Hand.mouse.carry(tab, "Row 60: Single", aim_in(tab, "#lead-2", 42.0, 20.0))
   expect calls(tab) == "BSBSPP" and row(tab, 24) == "132645" and tab.is_disabled("Undo")
-  tab.point_at(css("#lead-6"), 60.0, 100.0)
+  Hand.mouse.move(tab, aim_in(tab, "#lead-6", 60.0, 100.0))
   expect calls(tab) == "BPBSPS" and verdict(tab) == "Approved" and tab.is_visible("Preview")
-  tab.pointer_up()
+  Hand.mouse.release(tab)
   expect not tab.is_visible("Preview")
   expect calls(tab) == "BPBSPS" and tab.count(css(".in-hand")) == 0
   tab.click("Undo")
@@ -27,21 +20,21 @@ test "the page shows what a drop would do, and the drop is one step to undo" {
 test "the calls' positions follow a drag, and the calling waits for the drop" {
   tab = open_tab("/")
   expect tab.texts(css(".spot")) == ["Bob W", "+", "Bob B", "Single sB", "Single sT", "+"]
-  carry(tab, "Row 12: Bob", "#lead-2")
+  Hand.mouse.carry(tab, "Row 12: Bob", aim_in(tab, "#lead-2", 42.0, 20.0))
 
   // Leads 2 to 5 now end at 135642, 135426, 153264 and 135642.
   expect tab.texts(css(".spot")) == ["+", "Bob F", "Bob H", "Single sW", "Single sF", "+"]
   expect tab.value("Calling") == "W B sB sT /6"
-  tab.pointer_up()
+  Hand.mouse.release(tab)
   expect tab.value("Calling") == "F H sW sF /6"
 }
 
 test "the bell's old path stays in view during a drag" {
   tab = open_tab("/")
   before = tab.attribute(css("#lead-3 .trace"), "d")
-  carry(tab, "Row 12: Bob", "#lead-2")
+  Hand.mouse.carry(tab, "Row 12: Bob", aim_in(tab, "#lead-2", 42.0, 20.0))
   expect tab.attribute(css("#lead-3 .former"), "d") == before
-  tab.pointer_up()
+  Hand.mouse.release(tab)
   expect tab.count(css(".former")) == 0
 }
 
@@ -55,47 +48,45 @@ test "a call from the tray replaces the one that it lands on, and one from a lea
 
 test "a call that's dropped on the tray is removed" {
   tab = open_tab("/")
-  carry(tab, "Row 36: Bob", "#tray")
+  Hand.mouse.carry(tab, "Row 36: Bob", aim_in(tab, "#tray", 42.0, 20.0))
   expect tab.texts(css("#tray-hint")) == ["Drop it here to remove it."]
-  tab.pointer_up()
+  Hand.mouse.release(tab)
   expect calls(tab) == "BPPSSP"
 }
 
 test "a drop that's off the leads, or back where it began, changes nothing" {
   tab = open_tab("/")
-  carry(tab, "Row 36: Bob", "#lead-2")
-  tab.point_at(css(".verdict"), 300.0, 10.0)
-  tab.pointer_up()
-  carry(tab, "Row 36: Bob", "#lead-2")
-  tab.point_at(css("#spot-3-1"), 20.0, 10.0)
-  tab.pointer_up()
-  carry(tab, "New bob", "#lead-6")
-  tab.point_at(css("#lead-6"), 160.0, 100.0)
-  tab.pointer_up()
+  Hand.mouse.carry(tab, "Row 36: Bob", aim_in(tab, "#lead-2", 42.0, 20.0))
+  Hand.mouse.move(tab, aim_in(tab, ".verdict", 300.0, 10.0))
+  Hand.mouse.release(tab)
+  Hand.mouse.carry(tab, "Row 36: Bob", aim_in(tab, "#lead-2", 42.0, 20.0))
+  Hand.mouse.move(tab, aim_in(tab, "#spot-3-1", 20.0, 10.0))
+  Hand.mouse.release(tab)
+  Hand.mouse.carry(tab, "New bob", aim_in(tab, "#lead-6", 42.0, 20.0))
+  Hand.mouse.move(tab, aim_in(tab, "#lead-6", 160.0, 100.0))
+  Hand.mouse.release(tab)
   expect calls(tab) == "BPBSSP" and tab.is_disabled("Undo")
 }
 
 test "Escape cancels a drag, and other keys don't edit during one" {
   tab = open_tab("/")
-  carry(tab, "Row 60: Single", "#lead-2")
+  Hand.mouse.carry(tab, "Row 60: Single", aim_in(tab, "#lead-2", 42.0, 20.0))
   tab.press("delete")
   tab.press("escape")
   expect calls(tab) == "BPBSSP"
-  tab.point_at(css("#spot-5-1"), 20.0, 10.0)
-  tab.pointer_up()
+  Hand.mouse.move(tab, aim_in(tab, "#spot-5-1", 20.0, 10.0))
+  Hand.mouse.release(tab)
   expect calls(tab) == "BPBSSP" and tab.is_disabled("Undo")
 }
 
 test "a finger drags a call, and an interrupted touch drops nothing" {
   tab = open_tab("/")
-  tab.finger_down("Row 60: Single", 20.0, 10.0)
-  tab.finger_move(css("#lead-6"), 60.0, 100.0)
+  Hand.finger.carry(tab, "Row 60: Single", aim_in(tab, "#lead-6", 60.0, 100.0))
   expect verdict(tab) == "Approved"
   tab.cancel_touch()
   expect calls(tab) == "BPBSSP"
-  tab.finger_down("Row 60: Single", 20.0, 10.0)
-  tab.finger_move(css("#lead-6"), 60.0, 100.0)
-  tab.finger_up()
+  Hand.finger.carry(tab, "Row 60: Single", aim_in(tab, "#lead-6", 60.0, 100.0))
+  Hand.finger.release(tab)
   expect calls(tab) == "BPBSPS"
 }
 
@@ -103,22 +94,24 @@ test "a call that's held at the edge scrolls the timeline to later leads" {
   tab = open_tab("/")
   tab.type("Leads", "16")
   tab.press("enter")
-  carry(tab, "Row 12: Bob", "#lead-2")
-  tab.point_at(css("#timeline"), tab.bounding_box(css("#timeline")).width - 8.0, 150.0)
+  tab.hover("Row 12: Bob")  // This scrolls it back into view.
+  Hand.mouse.carry(tab, "Row 12: Bob", aim_in(tab, "#lead-2", 42.0, 20.0))
+  width = tab.bounding_box(css("#timeline")).width
+  Hand.mouse.move(tab, aim_in(tab, "#timeline", width - 8.0, 150.0))
   wait(4s)
-  tab.pointer_up()
+  Hand.mouse.release(tab)
   expect calls(tab) == "PPBSSPPPPPPPPPPB"
 }
 
 test "in a lead with two call points, a call goes to the nearer rule or button" {
   tab = open_tab("/")
   open_piece(tab, "New, in a method", "Stedman Triples")
-  carry(tab, "New bob", "#lead-2")
-  tab.point_at(css("#lead-2 > svg"), 20.0, 170.0)
+  Hand.mouse.carry(tab, "New bob", aim_in(tab, "#lead-2", 42.0, 20.0))
+  Hand.mouse.move(tab, aim_in(tab, "#lead-2 > svg", 20.0, 170.0))
   expect calls(tab).starts_with("PPPBPP")
-  tab.point_at(css("#lead-2 > svg"), 140.0, 70.0)
+  Hand.mouse.move(tab, aim_in(tab, "#lead-2 > svg", 140.0, 70.0))
   expect calls(tab).starts_with("PPBPPP")
-  tab.point_at(css("#spot-3-2"), 10.0, 10.0)
+  Hand.mouse.move(tab, aim_in(tab, "#spot-3-2", 10.0, 10.0))
   expect calls(tab).starts_with("PPPPPB")
 }
 
@@ -140,21 +133,21 @@ fn with_a_late_bob(calling: Str) -> BrowserTab {
 
 test "a call that's held still stays on its spot, though its line is drawn further down" {
   tab = with_a_late_bob("PPPPPP")
-  carry(tab, "New bob", "#lead-1")
-  tab.point_at(css("#lead-1 > svg"), 20.0, 80.0)
+  Hand.mouse.carry(tab, "New bob", aim_in(tab, "#lead-1", 42.0, 20.0))
+  Hand.mouse.move(tab, aim_in(tab, "#lead-1 > svg", 20.0, 80.0))
   for _ in 0..10 {
     expect calls(tab) == "PBPPPP"
     wait(17ms)
   }
 
-  tab.pointer_up()
+  Hand.mouse.release(tab)
   expect calls(tab) == "PBPPPP"
 }
 
 test "a call that's dropped on another's line, or where its point begins, replaces it" {
   tab = with_a_late_bob("PBPPPP")
-  carry(tab, "New single", "#lead-1")
-  tab.point_at(css("#lead-1 > svg"), 20.0, each(80.0, 200.0))
-  tab.pointer_up()
+  Hand.mouse.carry(tab, "New single", aim_in(tab, "#lead-1", 42.0, 20.0))
+  Hand.mouse.move(tab, aim_in(tab, "#lead-1 > svg", 20.0, each(80.0, 200.0)))
+  Hand.mouse.release(tab)
   expect calls(tab) == "PSPPPP"
 }

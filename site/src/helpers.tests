@@ -84,6 +84,13 @@ pub fn aim_at(tab: BrowserTab, target: Str) -> Aim {
   Aim { x: box.x - page.x + box.width / 2.0, y: box.y - page.y + box.height / 2.0 }
 }
 
+// The place that's this many pixels from the corner of what the selector matches.
+pub fn aim_in(tab: BrowserTab, selector: Str, x: F64, y: F64) -> Aim {
+  (box, page) = (tab.bounding_box(css(selector)), tab.bounding_box(css(".app")))
+  Aim { x: box.x - page.x + x, y: box.y - page.y + y }
+}
+
+// Presses and drags a step at a time, so that a test can look at the page in between.
 pub type Hand = mouse | finger
 
 pub fn Hand.press(self, tab: BrowserTab, aim: Aim) {
@@ -104,6 +111,12 @@ pub fn Hand.move(self, tab: BrowserTab, aim: Aim) {
     :mouse => tab.point_at(css(".app"), aim.x, aim.y)
     :finger => tab.finger_move(css(".app"), aim.x, aim.y)
   }
+}
+
+// Lifts a call, and holds it at the aim.
+pub fn Hand.carry(self, tab: BrowserTab, call: Str, aim: Aim) {
+  @press(tab, aim_at(tab, call))
+  @move(tab, aim)
 }
 
 pub fn Hand.release(self, tab: BrowserTab) {

@@ -1,5 +1,5 @@
 import test_tabs { css, open_tab, role }
-import ./helpers { calls }
+import ./helpers { Hand, aim_in, calls }
 
 with test_tabs
 
@@ -24,11 +24,9 @@ test "typing a title doesn't set off the shortcuts" {
 test "Undo waits until a drag is over" {
   tab = open_tab("/")
   tab.click("Add a lead")
-  tab.hover("Row 60: Single")
-  tab.pointer_down()
-  tab.point_at(css("#lead-6"), 40.0, 100.0)
+  Hand.mouse.carry(tab, "Row 60: Single", aim_in(tab, "#lead-6", 40.0, 100.0))
   tab.press("ctrl+z")
-  tab.pointer_up()
+  Hand.mouse.release(tab)
   expect calls(tab) == "BPBSPSP"
 }
 

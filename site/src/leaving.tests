@@ -8,9 +8,7 @@ test "a drag straight after typing a length lands where it's aimed" {
   set_time_limit(120s)
   (leads, hand, tab) = (each("12", "30"), each(Hand.all), in_window(1400, 900))
   tab.type("Leads", leads)
-  target = aim_at(tab, "Row 72: no call")
-  hand.press(tab, aim_at(tab, "Row 60: Single"))
-  hand.move(tab, target)
+  hand.carry(tab, "Row 60: Single", aim_at(tab, "Row 72: no call"))
   hand.release(tab)
   expect tab.value("Calling") == "W B sB sH /{leads}" and leads_with(tab, :single) == [4, 6]
 }
@@ -104,11 +102,9 @@ test "a call that a half-typed entry takes away isn't carried, and nor is one in
   (field, text, calling) = each(("Leads", "3", "W B"), ("Calling", "3H", "3H"))
   tab = in_window(1400, 900)
   tab.type(field, text)
-  target = aim_at(tab, css("#spot-2-1"))
-  Hand.mouse.press(tab, aim_at(tab, "Row 60: Single"))
-  Hand.mouse.move(tab, target)
+  Hand.mouse.carry(tab, "Row 60: Single", aim_at(tab, css("#spot-2-1")))
   expect tab.count(css(".in-hand")) == 0
-  tab.pointer_up()
+  Hand.mouse.release(tab)
   expect tab.value("Calling") == calling
 }
 

@@ -132,9 +132,8 @@ test "a refusal goes when its text is taken back" {
 test "the browser's own Undo doesn't put old text in a field that has been left" {
   tab = open_tab("/")
   enter(tab, "Leads", "3")
-  Hand.mouse.press(tab, aim_at(tab, "New bob"))
-  Hand.mouse.move(tab, aim_at(tab, css(".overview")))
+  Hand.mouse.carry(tab, "New bob", aim_at(tab, css(".overview")))
   tab.press("ctrl+z")
-  tab.pointer_up()
+  Hand.mouse.release(tab)
   expect tab.value("Leads") == "3"
 }
