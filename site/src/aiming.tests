@@ -3,8 +3,7 @@ import test_tabs { BrowserTab, becomes_true, css, open_tab, wait }
 import ./helpers { Hand, Silence, aim_at, ending, expect_still, from_link, in_window, outcome }
 import ./rules/library { called, first_piece }
 import ./rules/piece { Piece }
-import ./rules/sketches { unfinished_piece }
-import ./rules/written { Written }
+import ./rules/sketches { made_up, unfinished_piece }
 import ./state/speaker { Speaker }
 
 with test_tabs, Speaker = Silence {}
@@ -71,9 +70,8 @@ test "no preview moves or resizes any part of the page, at any width" {
 // It's on twelve bells, and each number of rows in its verdict has five digits.
 fn with_the_longest_verdict() -> Piece {
   half = "x3Tx14x125Tx36x147Tx58x169Tx70x18x9Tx10xET"
-  (plain, bob, single) = ("{half},12", "{half},14", "{half},1234")
-  cambridge = Written { title: "", bells: 12, plain, bob, single, leads: 1, calls: "P" }.piece()
-  var piece = unfinished_piece(cambridge?.method else panic("it's well written"), 220, 1)
+  cambridge = made_up(12, "{half},12", bob: "{half},14", single: "{half},1234", calls: "P")
+  var piece = unfinished_piece(cambridge.method, 220, 1)
   piece.set_leads(700)
   piece
 }

@@ -1,6 +1,6 @@
 import test_tabs { BrowserTab, css, open_tab, wait }
 import ./helpers { Hand, aim_in, calls, from_link, open_piece, row, verdict }
-import ./rules/written { Written }
+import ./rules/sketches { made_up }
 
 with test_tabs
 
@@ -117,18 +117,10 @@ test "in a lead with two call points, a call goes to the nearer rule or button" 
 
 // The points are change 2, changes 4 to 10 and change 12. In the long one, a bob alters only the
 // last.
-fn with_a_late_bob(calling: Str) -> BrowserTab {
-  written = Written {
-    title: "",
-    bells: 6,
-    plain: "x16x16x16x16x16x12",
-    bob: "x14x16x16x16x14x14",
-    single: "x1234x1234.12.1234.12.1234.12.1234x1234",
-    leads: 2,
-    calls: calling,
-  }
-
-  from_link(written.piece() else panic("it's well written"))
+fn with_a_late_bob(letters: Str) -> BrowserTab {
+  (plain, bob) = ("x16x16x16x16x16x12", "x14x16x16x16x14x14")
+  single = "x1234x1234.12.1234.12.1234.12.1234x1234"
+  from_link(made_up(6, plain, bob: bob, single: single, leads: 2, calls: letters))
 }
 
 test "a call that's held still stays on its spot, though its line is drawn further down" {

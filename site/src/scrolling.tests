@@ -1,7 +1,7 @@
 import test_tabs { BrowserTab, becomes_true, css, open_tab, wait }
 import ./helpers { enter, from_link, link_to, open_piece }
 import ./rules/piece { Piece }
-import ./rules/written { Written }
+import ./rules/sketches { made_up }
 
 with test_tabs
 
@@ -10,11 +10,8 @@ const phone = (375, 667)
 
 // Plain hunt, with a bob allowed at each of the lead's last `points` backstrokes.
 fn hunt(bells: Int, changes: Int, points: Int) -> Piece {
-  plain = "x1".repeat(changes / 2)
   bob = "x1".repeat(changes / 2 - points) + "x12".repeat(points)
-  calls = "P".repeat(12 * points)
-  written = Written { title: "", bells, plain, bob, single: plain, leads: 12, calls }
-  written.piece() else panic("it's well written")
+  made_up(bells, "x1".repeat(changes / 2), bob: bob, leads: 12, calls: "P".repeat(12 * points))
 }
 
 // The whole of the playhead's row is between the timeline's top and bottom, and no call covers it.

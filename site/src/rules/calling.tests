@@ -1,7 +1,6 @@
 import ./library { called }
 import ./ringing { ring }
-import ./sketches { largest_piece }
-import ./written { Written }
+import ./sketches { largest_piece, made_up }
 
 test "a call that covers two changes brings up the row after both" {
   expect calling_of(ring(called("Grandsire Doubles", "PS")), 5) == [
@@ -12,10 +11,7 @@ test "a call that covers two changes brings up the row after both" {
 // The bob alters changes 3 to 5, and the single only the last of those.
 fn late_single(plain: Str, leads: Int, calls: Str) -> Ringing {
   (bob, single) = ("{plain[..4]}12.12.12", "{plain[..8]}34")
-  ring(
-    Written { title: "", bells: 4, plain, bob, single, leads, calls }.piece()
-      else panic("it's well written")
-  )
+  ring(made_up(4, plain, bob: bob, single: single, leads: leads, calls: calls))
 }
 
 test "a call is said two rows before its own first change, and not the other call's" {

@@ -1,9 +1,9 @@
 import ./calling { calling_of }
-import ./change { BellCount, Change }
-import ./library { called, first_piece, plain_courses }
+import ./change { BellCount }
+import ./library { called, courses, first_piece }
 import ./method { Call, Method, Step }
-import ./sketches { Sketch, unfinished_piece }
-import ./written { Written, write }
+import ./sketches { Sketch, change_from, made_up, unfinished_piece }
+import ./written { write }
 
 fn suggested(piece: Piece) -> List<(Int, Text, Int)> {
   suggest_endings(piece).map(ending => (ending.kept, write(ending.piece).calls, ending.changes))
@@ -44,8 +44,8 @@ test "an extent that lacks its last leads is finished" {
 }
 
 test "every method has an ending after a call or two" {
-  for course in plain_courses {
-    var piece = course.piece() else panic("the library is well written")
+  for course in courses {
+    var piece = copy course
     piece.set_leads(3)
     piece.place(Spot { lead: 1, point: 0 }, :single)
     endings = suggested(piece)
@@ -76,7 +76,7 @@ test "a pattern that a person makes up is searched without mishap" (
   set_time_limit(120s)
   bells: BellCount = if is_on_five { 5 } else { 4 }
   steps = ([first] + rest[..leads % 4]).map(bits => {
-    changes = bits.map(pairs => Change.picking(bells, pair => (pairs >> pair) & 1 == 1))
+    changes = bits.map(pairs => change_from(pairs, bells))
     Step { plain: changes[0], bob: changes[1], single: changes[2] }
   })
 
@@ -170,10 +170,9 @@ test "a piece that has no room for more leads gives some up to come home" {
 }
 
 test "a lead that begins with no swap gets the ending whose calls make one" {
-  (plain, leads) = ("1234.14", each(1, 3))
-  calls = "P".repeat(leads)
-  written = Written { title: "", bells: 4, plain, bob: "x14", single: plain, leads, calls }
-  expect suggested(written.piece() else panic("it's well written")).has((0, "BBBB", 8))
+  leads = each(1, 3)
+  piece = made_up(4, "1234.14", bob: "x14", leads: leads, calls: "P".repeat(leads))
+  expect suggested(piece).has((0, "BBBB", 8))
 }
 
 test "a short piece is always offered an ending if its pattern has a short one" (sketch: Sketch) {
@@ -186,25 +185,15 @@ test "a short piece is always offered an ending if its pattern has a short one" 
 }
 
 test "an ending can call at the last of six points in a lead" {
-  written = Written {
-    title: "Original Minor",
-    bells: 6,
-    plain: "x16".repeat(6),
-    bob: "x14".repeat(6),
-    single: "x1234".repeat(6),
-    leads: 2,
-    calls: "PPPPPB".repeat(2),
-  }
-
-  piece = written.piece() else panic("it's well written")
+  (plain, bob, single) = ("x16".repeat(6), "x14".repeat(6), "x1234".repeat(6))
+  piece = made_up(6, plain, bob: bob, single: single, leads: 2, calls: "PPPPPB".repeat(2))
   expect suggested(piece)[0] == (2, "PPPPPB".repeat(3), 36)
 }
 
 test "an ending isn't offered again with a call that comes after the bells are home" {
   // The bob alters the second change and the single the third, so they share a point.
-  (plain, bob, single) = ("x.x.14", "x.1234.14", "x.x.34")
-  written = Written { title: "", bells: 4, plain, bob, single, leads: 1, calls: "B" }
-  expect suggested(written.piece() else panic("it's well written")) == [(0, "P", 2)]
+  piece = made_up(4, "x.x.14", bob: "x.1234.14", single: "x.x.34", calls: "B")
+  expect suggested(piece) == [(0, "P", 2)]
 }
 
 test "every call that an ending asks for is on its call sheet" (sketch: Sketch) {

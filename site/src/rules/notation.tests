@@ -1,3 +1,5 @@
+import ./sketches { change_from }
+
 fn pairs_of(notation: Str, bells: BellCount) -> List<Text> {
   read_places(notation, bells).map(write_pairs)
 }
@@ -45,7 +47,7 @@ test "place notation that can't be rung is refused, with the reason" {
 }
 
 test "both notations read back what they write" (bells: BellCount, first: u16, rest: List<u16>) {
-  changes = ([first] + rest).map(bits => Change.picking(bells, pair => (bits >> pair) & 1 == 1))
+  changes = ([first] + rest).map(bits => change_from(bits, bells))
   expect read_places(write_places(changes, bells), bells) == changes
   for change in changes { expect read_pairs(write_pairs(change), bells) == change }
 }

@@ -1,8 +1,8 @@
 import ./library { called }
 import ./notation { read_pairs, read_places }
 import ./piece { Piece, Spot }
-import ./sketches { Sketch, largest_piece }
-import ./written { Written, write }
+import ./sketches { Sketch, largest_piece, made_up }
+import ./written { write }
 
 fn reshaped(take piece: Piece, edited: Reshaped?) -> Piece {
   piece.set_method(edited else panic("the edit was refused"))
@@ -47,17 +47,7 @@ test "a shorter lead doesn't hand the calls of the part that it lost to the part
 }
 
 test "calls stay with their steps when one edit removes a point and splits another" {
-  written = Written {
-    title: "",
-    bells: 6,
-    plain: "x.x.x.x.x.x",
-    bob: "16.x.16.16.16.x",
-    single: "x.x.x.x.x.x",
-    leads: 2,
-    calls: "BPPB",
-  }
-
-  piece = written.piece() else panic("it's well written")
+  piece = made_up(6, "x.x.x.x.x.x", bob: "16.x.16.16.16.x", leads: 2, calls: "BPPB")
   edited = with_plain_lead(piece.method, read_places("16.x.x.16.x.x", 6))
   expect edited?.method.points.map(point => point.first) == [2, 4]
   expect write(reshaped(piece, edited)).calls == "PPBP"

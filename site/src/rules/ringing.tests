@@ -1,7 +1,7 @@
-import ./library { called, plain_courses }
+import ./library { called, courses, plain_courses }
 import ./method { Call }
 import ./piece { Spot }
-import ./written { Written }
+import ./sketches { made_up }
 
 fn approved_length(method: Str, calls: Str) -> Int? {
   ringing = ring(called(method, calls))
@@ -54,42 +54,20 @@ test "a piece that comes home twice isn't approved" {
 
 test "the bells stop if they come home during the last lead, but not during an earlier one" {
   expect approved_length("Plain Bob Minor", "BBBPS") is none
-  hunt = Written {
-    title: "",
-    bells: 4,
-    plain: "x14x14x14",
-    bob: "x14x14x14",
-    single: "x14x14x14",
-    leads: 2,
-    calls: "",
-  }
-
-  var piece = hunt.piece() else panic("it's well written")
+  var piece = made_up(4, "x14x14x14", leads: 2)
   expect ring(piece).changes() == 8 and ring(piece).is_approved()
   piece.set_leads(3)
   expect ring(piece).changes() == 16 and ring(piece).repeats.size == 8
 }
 
-test "bells that never move haven't come home" {
-  still = Written {
-    title: "",
-    bells: 4,
-    plain: "1234",
-    bob: "1234",
-    single: "1234",
-    leads: 1,
-    calls: "",
-  }
-
-  expect not ring(still.piece() else panic("it's well written")).is_approved()
-}
+test "bells that never move haven't come home" { expect not ring(made_up(4, "1234")).is_approved() }
 
 test "a call leaves the rows before it alone, and changes the one that it makes" (
   course: u8,
   others: List<(u8, Call)>,
   lead: u8,
 ) {
-  var piece = plain_courses[course % 14].piece() else panic("the library is well written")
+  var piece = copy courses[course % 14]
   piece.set_leads(9)
   for (at, call) in others { piece.place(Spot { lead: at % 8, point: 0 }, call) }
   spot = Spot { lead: lead % 8, point: 0 }

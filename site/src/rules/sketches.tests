@@ -4,6 +4,28 @@ import ./change { BellCount, Change }
 import ./method { Call, Method, Step }
 import ./piece { LeadCount, Piece, Spot }
 import ./row { Row }
+import ./written { Written }
+
+// A piece from its leads in place notation. A call that's left out rings the plain lead. `calls`
+// has B, S or P for each call point in turn.
+pub fn made_up(
+  bells: Int,
+  plain: Str,
+  bob: Str? = none,
+  single: Str? = none,
+  leads: Int = 1,
+  calls: Str = "",
+) -> Piece {
+  Written {
+    title: "",
+    bells,
+    plain,
+    bob: bob else plain,
+    single: single else plain,
+    leads,
+    calls,
+  }.piece() else panic("the made-up piece is miswritten")
+}
 
 // Each bit of a number is a pair that swaps. A call that has no number leaves the step alone.
 pub data StepSketch { plain: u16, bob: u16?, single: u16? }

@@ -1,7 +1,6 @@
 import ./calling { calling_of }
 import ./ringing { ring }
-import ./sketches { Sketch }
-import ./written { Written }
+import ./sketches { Sketch, made_up }
 
 test "each call on the sheet is shouted in the row that the sheet gives" (sketch: Sketch) {
   ringing = ring(sketch.small_piece())
@@ -13,17 +12,7 @@ test "each call on the sheet is shouted in the row that the sheet gives" (sketch
 }
 
 test "a call that's still in the air doesn't drown the next" {
-  written = Written {
-    title: "",
-    bells: 4,
-    plain: "x14x14x14",
-    bob: "x14x12x12",
-    single: "x14x34x34",
-    leads: 1,
-    calls: "BS",
-  }
-
-  ringing = ring(written.piece() else panic("it's well written"))
+  ringing = ring(made_up(4, "x14x14x14", bob: "x14x12x12", single: "x14x34x34", calls: "BS"))
   shouts = List.filled_by(7, row => "{call_in_the_air(ringing, row)?.letter else "-"}")
   expect shouts.join("") == "--BBSSS"
 }
