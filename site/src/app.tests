@@ -1,3 +1,4 @@
+// The page as a whole: what it first shows, how it fits a screen, and use at random.
 import test_tabs { css, open_tab, wait }
 import ./helpers { open_piece }
 

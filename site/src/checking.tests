@@ -1,3 +1,4 @@
+// The Check panel: the repeats, the endings and their previews.
 import test_tabs { css, open_tab, wait }
 import ./helpers {
   Aim, Hand, aim_at, calls, ending, enter, in_window, verdict, with_endings_listed,

@@ -1,3 +1,4 @@
+// Carrying a call by mouse or finger, and where it lands.
 import test_tabs { BrowserTab, css, open_tab, wait }
 import ./helpers { Hand, aim_in, calls, from_link, open_piece, row, verdict }
 import ./rules/sketches { made_up }

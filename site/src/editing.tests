@@ -1,3 +1,4 @@
+// Changing the calls and the length without a drag, and the buttons for Undo and Redo.
 import test_tabs { css, open_tab }
 import ./helpers { calls, row, verdict }
 

@@ -1,3 +1,4 @@
+// What's saved in the browser: across reloads, among several pieces, and between tabs.
 import test_tabs { css, open_tab, wait }
 import ./helpers { calls, enter, from_save, from_stored_text, open_piece, saved_shelf, verdict }
 import ./rules/shelf { Shelf }

@@ -1,3 +1,4 @@
+// Pieces of a peal's length and more.
 import codec
 import json
 import test_tabs { BrowserTab, becomes_true, css, open_tab, wait }

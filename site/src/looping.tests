@@ -1,3 +1,4 @@
+// The practice loop.
 import test_tabs { BrowserTab, css, open_tab, wait }
 import ./helpers { Silence, enter, heard, row }
 import ./state/speaker { Speaker }

@@ -1,3 +1,4 @@
+// The strip that shows the whole piece.
 import test_tabs { css, open_tab, wait }
 import ./helpers { row }
 
@@ -32,4 +33,14 @@ test "a click on the overview brings that part of a long piece into the timeline
   wait(1s)
   expect tab.count(css("#lead-1")) == 0 and row(tab, 3601) == "214365"
   expect tab.bounding_box(css("#row-3600")).overlaps(tab.bounding_box(css("#timeline")))
+}
+
+test "the overview moves the playhead by the keys" {
+  tab = open_tab("/")
+  for (key, row) in [
+    ("left", 0), ("right", 1), ("pagedown", 13), ("end", 72), ("right", 72), ("home", 0),
+  ] {
+    tab.press_in("Playhead", key)
+    expect tab.texts(css("#position")) == ["Row {row} of 72"]
+  }
 }

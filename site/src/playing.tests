@@ -1,3 +1,4 @@
+// Playback: what's heard, shouted and traced.
 import test_tabs { BrowserTab, css, open_tab, wait }
 import ./helpers { Silence, heard }
 import ./state/speaker { Speaker }

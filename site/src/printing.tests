@@ -1,3 +1,4 @@
+// The call sheet, on the screen and on paper.
 import test_tabs { css, open_tab }
 import ./helpers { enter, open_piece }
 

@@ -1,3 +1,4 @@
+// The timeline keeps the playhead in view.
 import test_tabs { BrowserTab, becomes_true, css, open_tab, wait }
 import ./helpers { enter, from_link, link_to, open_piece }
 import ./rules/piece { Piece }

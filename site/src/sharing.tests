@@ -1,3 +1,4 @@
+// Passing a piece on in a link.
 import test_tabs { open_tab, wait }
 import ./helpers { calls, enter, open_piece }
 import ./rules/link

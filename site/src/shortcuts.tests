@@ -1,4 +1,5 @@
-import test_tabs { css, open_tab, role }
+// The keys that work all over the page, and the guide that lists them.
+import test_tabs { open_tab, role }
 import ./helpers { Hand, aim_in, calls }
 
 with test_tabs
@@ -21,6 +22,12 @@ test "typing a title doesn't set off the shortcuts" {
   expect tab.is_visible("Play") and tab.count(role(:dialog)) == 0
 }
 
+test "typing a calling doesn't set off the shortcuts" {
+  tab = open_tab("/")
+  tab.press_in("Calling", "p")
+  expect tab.is_visible("Play")
+}
+
 test "Undo waits until a drag is over" {
   tab = open_tab("/")
   tab.click("Add a lead")
@@ -28,16 +35,6 @@ test "Undo waits until a drag is over" {
   tab.press("ctrl+z")
   Hand.mouse.release(tab)
   expect calls(tab) == "BPBSPSP"
-}
-
-test "the overview moves the playhead by the keys" {
-  tab = open_tab("/")
-  for (key, row) in [
-    ("left", 0), ("right", 1), ("pagedown", 13), ("end", 72), ("right", 72), ("home", 0),
-  ] {
-    tab.press_in("Playhead", key)
-    expect tab.texts(css("#position")) == ["Row {row} of 72"]
-  }
 }
 
 test "the guide opens and closes" {

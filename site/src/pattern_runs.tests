@@ -1,4 +1,4 @@
-// A change that's altered by several presses, which may pass through what a call rings.
+// A run of presses on one change of the pattern, which may pass through what a call rings.
 import test_tabs { BrowserTab, open_tab, wait }
 import ./helpers { calls, enter, from_save, in_pattern_panel, link_to, row, saved_piece }
 import ./rules/method { Call }

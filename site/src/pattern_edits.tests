@@ -1,3 +1,4 @@
+// The Pattern panel: its swaps, pairs, place notation and bells.
 import test_tabs { BrowserTab, css, role, wait }
 import ./helpers { calls, enter, in_pattern_panel, row }
 

@@ -1,4 +1,4 @@
-// Typing and reading a calling by position.
+// The Calling field: what it shows, and what it takes or refuses.
 import test_tabs { BrowserTab, css, open_tab, wait }
 import ./helpers { calls, enter, in_method, leads_with, open_piece, outcome, verdict }
 
@@ -151,10 +151,4 @@ test "refused text gives way, even to a calling that reads as it did before" {
 
   wait(100ms)
   expect tab.value("Calling") == "" and refusal(tab) == ""
-}
-
-test "typing a calling doesn't set off the shortcuts" {
-  tab = open_tab("/")
-  tab.press_in("Calling", "p")
-  expect tab.is_visible("Play")
 }
