@@ -114,6 +114,7 @@ test "Stedman has two points in a lead and no bobs, and a faded call has no word
   expect refusal(tab) == "Call 1 doesn't come up within 700 leads."
   enter(tab, "Calling", "sF sH")
   expect calls(tab) == "PPSPPSPP" and outcome(tab) == "Approved: 38 changes in 4 leads"
+  expect tab.texts(css(".unrung")) == ["+", "+"]
   tab.click("Row 42: no call")
   expect tab.texts(css(".unrung[data-call]")) == ["Single"] and tab.value("Calling") == "sF sH"
 

@@ -94,6 +94,20 @@ test "the repeats are listed in stretches, which lead to their rows" {
   expect tab.texts(css(".current .count")) == ["24"]
 }
 
+test "forty stretches are listed at most, with a note only if there are more" {
+  set_time_limit(120s)
+  tab = open_tab("/")
+  forty = List.filled_by(40, i => "Rows {60 * i + 60}–{60 * i + 119} repeat rows 0–59")
+  for (calling, notes) in [
+    ("/205", List<Text>()),
+    ("/206", ["The timeline shows the later ones, which aren't listed here."]),
+  ] {
+    enter(tab, "Calling", calling)
+    expect tab.texts(css("[aria-label='Repeated rows'] li")) == forty
+    expect tab.texts(css("[aria-label='Repeated rows'] p")) == notes
+  }
+}
+
 test "a pattern that doubles back is said to, and gets no ending" {
   tab = with_endings_listed()
   tab.click("Clear calls")

@@ -1,6 +1,6 @@
 // Carrying a call by mouse or finger, and where it lands.
 import test_tabs { BrowserTab, css, open_tab, wait }
-import ./helpers { Hand, aim_in, calls, from_link, open_piece, row, verdict }
+import ./helpers { Hand, aim_at, aim_in, calls, enter, from_link, open_piece, row, verdict }
 import ./rules/sketches { made_up }
 
 with test_tabs
@@ -47,6 +47,13 @@ test "a call from the tray replaces the one that it lands on, and one from a lea
   expect calls(tab) == "SPSSBP"
 }
 
+test "a call in the tray that's only pressed says how it's used" {
+  tab = open_tab("/")
+  tab.click("New bob")
+  expect tab.is_visible("Drag it onto a lead, or press a + under one.")
+  expect calls(tab) == "BPBSSP" and tab.is_disabled("Undo")
+}
+
 test "a call that's dropped on the tray is removed" {
   tab = open_tab("/")
   Hand.mouse.carry(tab, "Row 36: Bob", aim_in(tab, "#tray", 42.0, 20.0))
@@ -78,6 +85,17 @@ test "Escape cancels a drag, and other keys don't edit during one" {
   Hand.mouse.move(tab, aim_in(tab, "#spot-5-1", 20.0, 10.0))
   Hand.mouse.release(tab)
   expect calls(tab) == "BPBSSP" and tab.is_disabled("Undo")
+}
+
+test "another tab's edit, or another panel, ends a drag's preview until the call is aimed anew" {
+  tab = open_tab("/")
+  Hand.mouse.carry(tab, "Row 60: Single", aim_at(tab, css("#lead-6")))
+  expect tab.is_visible("Preview")
+  if each(true, false) { enter(open_tab("/"), "Title", "Mine") } else { tab.tap("Pattern") }
+  wait(1s)
+  expect calls(tab) == "BPBSSP" and not tab.is_visible("Preview")
+  Hand.mouse.move(tab, aim_at(tab, css("#lead-2")))
+  expect calls(tab) == "BSBSPP" and tab.is_visible("Preview")
 }
 
 test "a finger drags a call, and an interrupted touch drops nothing" {

@@ -30,6 +30,12 @@ test "the arrow keys move a call, and the focus goes with it" {
   expect calls(tab) == "BPBSPP"
 }
 
+test "Backspace removes a call, as Delete does" {
+  tab = open_tab("/")
+  tab.press_in("Row 12: Bob", "backspace")
+  expect tab.value("Calling") == "B sB sT /6"
+}
+
 test "leads can be added, removed and typed" {
   tab = open_tab("/")
   tab.click("Add a lead")

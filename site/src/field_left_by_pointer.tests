@@ -24,6 +24,21 @@ test "a press straight after typing a length places its call, and has the focus"
   expect tab.is_focused("Row 24: Bob") and tab.bounding_box(css("#spot-2-1")) == before
 }
 
+test "“Add a lead” straight after typing a length adds to that length" {
+  tab = in_window(1400, 900)
+  tab.type("Leads", "12")
+  tab.click("Add a lead")
+  expect tab.value("Calling") == "W B sB sT /13"
+  expect outcome(tab) == "Not approved: 156 changes in 13 leads"
+}
+
+test "a press on a row straight after typing a length goes to that row of the longer piece" {
+  tab = in_window(1400, 900)
+  tab.type("Leads", "12")
+  tab.click(css("#row-30"))
+  expect tab.texts(css("#position")) == ["Row 30 of 144"]
+}
+
 test "entering a length by the keys scrolls to the last lead" {
   tab = in_window(1400, 900)
   tab.type("Leads", "12")

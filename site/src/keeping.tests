@@ -1,6 +1,9 @@
 // What's saved in the browser: across reloads, among several pieces, and between tabs.
 import test_tabs { css, open_tab, wait }
-import ./helpers { calls, enter, from_save, from_stored_text, open_piece, saved_shelf, verdict }
+import ./helpers {
+  calls, enter, from_save, from_stored_text, link_to, open_piece, saved_shelf, verdict,
+}
+import ./rules/library { called }
 import ./rules/shelf { Shelf }
 import ./rules/sketches { scrambled_piece }
 
@@ -124,10 +127,25 @@ test "two tabs that take turns with no pause lose no edit" {
   expect tabs.map(tab => calls(tab)) == ["SBBSSB", "SBBSSB"]
 }
 
+const warning = "Your saved pieces couldn't be read, so this is an example."
+
 test "a damaged save is reported, and the page still works" {
   tab = from_stored_text(`{"open":{"title":"","bells":3}}`)
   expect calls(tab) == "BPBSSP"
-  expect tab.is_visible("Your saved pieces couldn't be read, so this is an example.")
+  expect tab.is_visible(warning)
+}
+
+test "a damaged save is set aside by the next edit, and the warning then goes" {
+  tab = from_stored_text("damaged")
+  expect tab.is_visible(warning) and tab.stored(:local, "pieces.unread") is none
+  tab.click("Add a lead")
+  expect not tab.is_visible(warning) and tab.stored(:local, "pieces.unread") == "damaged"
+}
+
+test "a link sets a damaged save aside at once, with no warning" {
+  tab = from_stored_text("damaged", address: link_to(called("Plain Bob Minor", "BBB")))
+  expect tab.value("Calling") == "W F H"
+  expect not tab.is_visible(warning) and tab.stored(:local, "pieces.unread") == "damaged"
 }
 
 test "editing goes on when nothing can be saved" {

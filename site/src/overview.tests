@@ -38,7 +38,8 @@ test "a click on the overview brings that part of a long piece into the timeline
 test "the overview moves the playhead by the keys" {
   tab = open_tab("/")
   for (key, row) in [
-    ("left", 0), ("right", 1), ("pagedown", 13), ("end", 72), ("right", 72), ("home", 0),
+    ("left", 0), ("right", 1), ("pagedown", 13), ("end", 72), ("right", 72), ("pageup", 60),
+    ("home", 0),
   ] {
     tab.press_in("Playhead", key)
     expect tab.texts(css("#position")) == ["Row {row} of 72"]

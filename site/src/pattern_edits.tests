@@ -1,6 +1,6 @@
 // The Pattern panel: its swaps, pairs, place notation and bells.
-import test_tabs { BrowserTab, css, role, wait }
-import ./helpers { calls, enter, in_pattern_panel, row }
+import test_tabs { BrowserTab, css, open_tab, role, wait }
+import ./helpers { calls, enter, in_pattern_panel, outcome, row }
 
 with test_tabs
 
@@ -66,6 +66,29 @@ test "place notation replaces the lead" {
   enter(tab, "Place notation", "x36x14x12x36x14x56,12")
   expect tab.is_visible("Cambridge Surprise Minor") and calls(tab) == "BPBSSP"
   expect tab.texts(css("#length")) == ["144 changes in 6 leads"]
+}
+
+test "place notation can have 64 changes, and no more" {
+  set_time_limit(120s)
+  tab = in_pattern_panel()
+  enter(tab, "Place notation", "x16".repeat(33))
+  expect tab.texts(css("small[role=alert]")) == ["A lead has 64 changes at most."]
+  expect tab.value("Place notation") == "x16".repeat(33)
+  expect tab.value("Calling") == "W B sB sT /6" and tab.is_disabled("Undo")
+  enter(tab, "Place notation", "x16".repeat(32))
+  expect tab.value("Calling") == "I W sH sT /6" and tab.is_disabled("Add a change")
+  expect tab.texts(css("#length")) == ["384 changes in 6 leads"]
+}
+
+test "a new pattern of one's own is plain hunt, which has no calls yet" {
+  tab = open_tab("/")
+  tab.click("Pieces")
+  tab.click("New, in my own pattern")
+  expect tab.value("Title") == "My own pattern" and outcome(tab) == "Approved: 12 changes in 1 lead"
+  expect tab.value("Calling") == "" and tab.count(css("#tray .token")) == 0
+  expect tab.texts(css("#tray-hint")) == ["This pattern has no calls yet."]
+  enter(tab, "Calling", "H")
+  expect tab.texts(css(".calling [role=alert]")) == ["Call 1 doesn't come up within 700 leads."]
 }
 
 test "the number of bells can change while they're ringing" {
