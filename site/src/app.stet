@@ -3,10 +3,10 @@ import widgets/toasts
 import widgets/tooltips
 import ./state/commands
 import ./state/editor
+import ./state/focus
 import ./state/pointer
 import ./state/practice
 import ./state/speaker { Speaker, WebAudio }
-import ./state/typing
 import ./views/calling_field { CallingField }
 import ./views/guide { Guide }
 import ./views/loop_bar { LoopBar }
@@ -26,8 +26,8 @@ view Page() {
     class="app"
     on.keydown={commands.press(event)}
     on.pointermove={pointer.note_move(event)}
-    on.mousedown={typing.begin_press(event)}
-    on.mouseup={typing.end_press()}
+    on.mousedown={focus.begin_press(event)}
+    on.mouseup={focus.end_press()}
   >
     <Masthead/>
     <main>

@@ -4,7 +4,7 @@ import extra/sortable/dragging
 import ../rules/method { Call }
 import ../rules/piece { Piece, Spot }
 import ./editor
-import ./typing
+import ./focus
 import ./viewport { row_height }
 
 // A call that's being dragged. One that came from the tray has no spot.
@@ -29,7 +29,7 @@ action pick_up(lifted: Held) {
   @held = lifted
   viewport.hold_still()
   before = copy editor.piece
-  typing.leave_field()
+  focus.leave_field()
   await next_draw()
   if @held is none { return }
   if lifted.from is some(from) {

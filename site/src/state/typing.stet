@@ -1,43 +1,7 @@
 // Text that has been typed in a field, but not yet entered.
 import browser
-import widgets/shortcuts
+import ./commands
 import ./editor
-
-pub const undo_keys: shortcuts.Keys = "mod+z"
-pub const redo_keys: shortcuts.Keys = "mod+shift+z"
-
-pub fn is_undo_or_redo(event: KeyEvent) -> Bool {
-  shortcuts.keys_of(event) is some(keys) and (keys == undo_keys or keys == redo_keys)
-}
-
-// A field takes effect as the focus leaves, which can move anything on the page. So while one is
-// half typed, a press takes the focus only as it ends, when what it acts on is settled.
-var pressed: Element? = none
-
-fn half_typed_field() -> Element? { document.query_selector("[data-half-typed=true]:focus") }
-
-// For `on.mousedown`, which a tap sends too.
-pub fn begin_press(event: PointerEvent) {
-  @pressed = none
-  if event.button != 0 or half_typed_field() is none { return }
-  target = browser.event_of(event.handle)?.target?.as<Element>()
-  control = target?.closest("input, textarea, select, button, [tabindex]") else return
-
-  // Another field needs the focus at once, for its caret or its list.
-  if control.matches("input, textarea, select") { return }
-  event.prevent_default()
-  @pressed = control
-}
-
-// For `on.mouseup`. The field takes effect before the click does.
-pub fn end_press() {
-  control = replace(edit @pressed, none) else return
-  control.focus(focus_visible: false, prevent_scroll: true)
-}
-
-pub fn leave_field() {
-  if half_typed_field() is some(field) { field.blur() }
-}
 
 // Every text field has one of these, and shows `is_half_typed` in its `data-half-typed`. `text` is
 // what's in force.
@@ -66,15 +30,15 @@ pub helper draft(text: Str) {
   pub fn clear() { _ = finish() }
 
   // For `on.keydown`. The keys for Undo and Redo go either to the text or to the page.
-  pub fn press(event: KeyEvent) {
-    if not is_undo_or_redo(event) { return }
+  pub fn route_undo_keys(event: KeyEvent) {
+    if not commands.is_undo_or_redo(event) { return }
     is_for_the_text = if event.shift { @can_retype } else { @is_half_typed }
     if is_for_the_text { event.stop_propagation() } else { clear() }
   }
 
   // For `on.beforeinput`. The browser's own Undo remembers text from before it was entered, and can
   // be reached from its menus or from outside the field. That text would pass for the old piece.
-  pub fn screen(handle: EventHandle) {
+  pub fn limit_browser_undo(handle: EventHandle) {
     input = browser.event_of(handle)?.as<InputEvent>() else return
     is_allowed = match input.input_type {
       "historyUndo" => @is_half_typed

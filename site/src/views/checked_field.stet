@@ -47,9 +47,9 @@ pub view CheckedField(
         enterkeyhint="done"
         value={@draft.shown}
         data-half-typed={@draft.is_half_typed}
-        on.beforeinput={@draft.screen(event.handle)}
+        on.beforeinput={@draft.limit_browser_undo(event.handle)}
         on.input={@draft.set(value)}
-        on.keydown={@draft.press(event)}
+        on.keydown={@draft.route_undo_keys(event)}
         on.keydown.enter.prevent={finish()}
         on.blur={finish()}
         on.keydown.escape={start_over()}
@@ -62,9 +62,9 @@ pub view CheckedField(
         autocomplete="off"
         value={@draft.shown}
         data-half-typed={@draft.is_half_typed}
-        on.beforeinput={@draft.screen(event.handle)}
+        on.beforeinput={@draft.limit_browser_undo(event.handle)}
         on.input={@draft.set(value)}
-        on.keydown={@draft.press(event)}
+        on.keydown={@draft.route_undo_keys(event)}
         on.change={finish()}
         on.blur={finish()}
         on.keydown.escape={start_over()}

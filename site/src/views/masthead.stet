@@ -66,9 +66,9 @@ view Title() {
     maxlength="80"
     value={@draft.shown}
     data-half-typed={@draft.is_half_typed}
-    on.beforeinput={@draft.screen(event.handle)}
+    on.beforeinput={@draft.limit_browser_undo(event.handle)}
     on.input={@draft.set(value)}
-    on.keydown={@draft.press(event)}
+    on.keydown={@draft.route_undo_keys(event)}
     on.change={finish()}
     on.blur={finish()}
   />

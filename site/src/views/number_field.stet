@@ -22,10 +22,14 @@ pub view NumberField(label: Str, number: Int, least: Int, most: Int, on.enter: I
     aria-label={label}
     value={@draft.shown}
     data-half-typed={@draft.is_half_typed}
-    on.beforeinput={@draft.screen(event.handle)}
+    on.beforeinput={@draft.limit_browser_undo(event.handle)}
     on.input={@draft.set(value)}
     on.keydown={
-      if event.key is "Enter" | "Tab" { finish(is_by_key: true) } else { @draft.press(event) }
+      if event.key is "Enter" | "Tab" {
+        finish(is_by_key: true)
+      } else {
+        @draft.route_undo_keys(event)
+      }
     }
     on.change={finish()}
     on.blur={finish()}
