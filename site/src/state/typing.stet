@@ -3,8 +3,7 @@ import browser
 import ./commands
 import ./editor
 
-// Every text field has one of these, and shows `is_half_typed` in its `data-half-typed`. `text` is
-// what's in force.
+// Every text field has one of these, which it gives to its TextBox. `text` is what's in force.
 pub helper draft(text: Str) {
   var typed: Text? = none
 

@@ -1,6 +1,6 @@
 .field { position: relative; display: grid; grid-template-columns: minmax(0, 1fr) }
-input { min-width: 0; min-height: 1.6rem; padding: 0 0.35rem; font: 0.78rem var(--font-rows) }
-textarea {
+.field :global(input) { min-width: 0; min-height: 1.6rem; padding: 0 0.35rem; font: 0.78rem var(--font-rows) }
+.field :global(textarea) {
   field-sizing: content;
   min-width: 0;
   min-height: 0;
@@ -23,4 +23,4 @@ small {
   color: var(--destructive-foreground);
   pointer-events: none;
 }
-textarea + small { max-width: 100%; overflow-wrap: anywhere }
+:global(textarea) + small { max-width: 100%; overflow-wrap: anywhere }

@@ -1,4 +1,5 @@
 import ../state/typing
+import ./text_box { TextBox, WrappingTextBox }
 
 // A text field that takes effect on Enter or when the focus leaves. If `problem_with` objects, the
 // text stays for the person to mend, with the reason under it, until they press Escape.
@@ -37,37 +38,24 @@ pub view CheckedField(
     if @problem is none { on.enter(entered) } else { @draft.set(entered) }
   }
 
-  <div class="field">
+  <div class="field" on.keydown.escape={start_over()}>
     if wraps {
-      <textarea
+      <WrappingTextBox
         aria-label={label}
         aria-invalid={@problem is not none}
         spellcheck="false"
         autocomplete="off"
-        enterkeyhint="done"
-        value={@draft.shown}
-        data-half-typed={@draft.is_half_typed}
-        on.beforeinput={@draft.limit_browser_undo(event.handle)}
-        on.input={@draft.set(value)}
-        on.keydown={@draft.route_undo_keys(event)}
-        on.keydown.enter.prevent={finish()}
-        on.blur={finish()}
-        on.keydown.escape={start_over()}
-      ></textarea>
+        draft={@draft}
+        on.finish={finish()}
+      />
     } else {
-      <input
+      <TextBox
         aria-label={label}
         aria-invalid={@problem is not none}
         spellcheck="false"
         autocomplete="off"
-        value={@draft.shown}
-        data-half-typed={@draft.is_half_typed}
-        on.beforeinput={@draft.limit_browser_undo(event.handle)}
-        on.input={@draft.set(value)}
-        on.keydown={@draft.route_undo_keys(event)}
-        on.change={finish()}
-        on.blur={finish()}
-        on.keydown.escape={start_over()}
+        draft={@draft}
+        on.finish={finish()}
       />
     }
     if @problem is some(message) { <small role="alert">{message}</small> }

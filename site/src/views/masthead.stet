@@ -6,6 +6,7 @@ import ../state/pieces
 import ../state/typing
 import ./icon_button { IconButton }
 import ./piece_menu { PieceMenu }
+import ./text_box { TextBox }
 
 pub view Masthead() {
   <header class="masthead">
@@ -36,6 +37,7 @@ pub view Masthead() {
   </header>
 }
 
+// Any text will do, so nothing is refused, and what was typed is saved however the field is left.
 view Title() {
   live title = editor.piece.title
   live draft = typing.draft(@title)
@@ -59,17 +61,12 @@ view Title() {
     }
   }
 
-  <input
+  <TextBox
     class="title"
     aria-label="Title"
     placeholder="Untitled"
     maxlength="80"
-    value={@draft.shown}
-    data-half-typed={@draft.is_half_typed}
-    on.beforeinput={@draft.limit_browser_undo(event.handle)}
-    on.input={@draft.set(value)}
-    on.keydown={@draft.route_undo_keys(event)}
-    on.change={finish()}
-    on.blur={finish()}
+    draft={@draft}
+    on.finish={finish()}
   />
 }

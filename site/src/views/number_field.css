@@ -1,1 +1,1 @@
-input { width: 3.2rem; min-height: 1.8rem; padding: 0; text-align: center }
+.number { width: 3.2rem; min-height: 1.8rem; padding: 0; text-align: center }

@@ -1,5 +1,6 @@
 import widgets/toasts
 import ../state/typing
+import ./text_box { TextBox }
 
 // A field for a whole number, which takes effect on Enter or when the focus leaves. It goes back to
 // the number that's in force if what was typed is refused. `on.confirm` follows `on.enter` if it
@@ -17,21 +18,12 @@ pub view NumberField(label: Str, number: Int, least: Int, most: Int, on.enter: I
     }
   }
 
-  <input
+  <TextBox
+    class="number"
     inputmode="numeric"
     aria-label={label}
-    value={@draft.shown}
-    data-half-typed={@draft.is_half_typed}
-    on.beforeinput={@draft.limit_browser_undo(event.handle)}
-    on.input={@draft.set(value)}
-    on.keydown={
-      if event.key is "Enter" | "Tab" {
-        finish(is_by_key: true)
-      } else {
-        @draft.route_undo_keys(event)
-      }
-    }
-    on.change={finish()}
-    on.blur={finish()}
+    draft={@draft}
+    on.keydown={if event.key is "Enter" | "Tab" { finish(is_by_key: true) }}
+    on.finish={finish()}
   />
 }
