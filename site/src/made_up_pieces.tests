@@ -1,7 +1,7 @@
 // No claim says what a view draws, so these read the page back against the proved rules.
 import test_tabs { css }
 import ./helpers { calls, enter, from_link, verdict }
-import ./rules/calling { calling_of }
+import ./rules/cues { cues_of }
 import ./rules/ringing { ring }
 import ./rules/sketches { every_spot, scrambled_piece }
 import ./rules/words { words_of }
@@ -45,7 +45,7 @@ test "the printed sheet has every cue, for whichever bell is traced" {
   tab = from_link(piece)
   tab.click("Trace bell 3")
   tab.set_printing(true)
-  cues = calling_of(ring(piece), 3)
+  cues = cues_of(ring(piece), 3)
   words = words_of(piece, 3).values().map(word => word.text(piece.method.bells))
   expect tab.texts(css("tbody tr:not(.part)")) == List.filled_by(cues.size, index => {
     it = cues[index]

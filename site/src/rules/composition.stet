@@ -1,5 +1,5 @@
 // A composition is a piece as a conductor would publish it: its calls by position, and its length.
-import ./calling { is_rung }
+import ./cues { is_rung }
 import ./method { Method }
 import ./notation { Mistake }
 import ./piece { LeadCount, Piece, Spot, most_leads }

@@ -1,5 +1,5 @@
-import ./calling { calling_of }
 import ./change { BellCount }
+import ./cues { cues_of }
 import ./library { called, courses, first_piece }
 import ./method { Call, Method, Step }
 import ./sketches { Sketch, change_from, made_up, unfinished_piece }
@@ -9,12 +9,12 @@ fn suggested(piece: Piece) -> List<(Int, Text, Int)> {
   suggest_endings(piece).map(ending => (ending.kept, write(ending.piece).calls, ending.changes))
 }
 
-// Tries every calling of up to `most` more leads, and gives the length of the shortest approved.
+// Tries every way to call up to `most` more leads, and gives the length of the shortest approved.
 fn shortest_by_brute_force(method: Str, calls: Str, most: Int) -> Int? {
-  var callings: List<Text> = [calls]
+  var ways: List<Text> = [calls]
   for _ in 0..most {
-    callings = callings.flat_map(it => ["{it}P", "{it}B", "{it}S"])
-    approved = callings.map(it => ring(called(method, it))).filter(it => it.is_approved())
+    ways = ways.flat_map(it => ["{it}P", "{it}B", "{it}S"])
+    approved = ways.map(it => ring(called(method, it))).filter(it => it.is_approved())
     if not approved.is_empty() { return approved.map(it => it.changes()).min() }
   }
 
@@ -200,7 +200,7 @@ test "every call that an ending asks for is on its call sheet" (sketch: Sketch) 
   set_time_limit(120s)
   piece = Sketch { ..sketch, steps: sketch.steps.first_items(5) }.small_piece()
   for ending in suggest_endings(piece) {
-    printed = calling_of(ring(ending.piece), 1).count(cue => cue.lead > ending.kept)
+    printed = cues_of(ring(ending.piece), 1).count(cue => cue.lead > ending.kept)
     expect printed == ending.piece.calls.count((spot, _) => spot.lead >= ending.kept)
   }
 }

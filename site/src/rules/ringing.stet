@@ -93,7 +93,7 @@ pub fn Ringing.lead_of(self, row: Int) -> Int {
   max(row - 1, 0) / @piece.method.steps.size
 }
 
-// Two callings of a method have the same rows for as long as they have the same calls.
+// Two pieces in a method have the same rows for as long as they have the same calls.
 pub proof fn rows_agree_until(a: Ringing, b: Ringing, last: Size) {
   require a.piece.method == b.piece.method
   require last < a.rows.size and last < b.rows.size

@@ -1,4 +1,4 @@
-// Makes pieces out of plain values, so that a test can draw any pattern and any calling.
+// Makes pieces out of plain values, so that a test can draw any pattern and any calls.
 import random
 import ./change { BellCount, Change }
 import ./method { Call, Method, Step }
@@ -85,8 +85,9 @@ pub fn scrambled_piece(seed: Int) -> Piece {
   Sketch { title: "\"№{seed}\" ?>~ \\ 🔔", bells: 4 + seed % 9, steps, leads: 4, calls }.piece()
 }
 
-// A calling that's picked at random, but has no row twice and doesn't come home. Whenever a row
-// would repeat, it goes back some leads and tries again, so the method needs rows to spare.
+// A piece whose calls are picked at random, but which has no row twice and doesn't come home.
+// Whenever a row would repeat, it goes back some leads and tries again, so the method needs rows to
+// spare.
 pub fn unfinished_piece(method: Method, leads: LeadCount, seed: Int) -> Piece {
   var rng = random.new(seed), piece = Piece.plain("", method, leads)
   var rows: List<Row> = [Row.rounds(method.bells)]
@@ -128,7 +129,7 @@ pub fn largest_piece() -> Piece {
     }
   })
 
-  // A regular calling would keep coming home, and so cut the last lead short.
+  // Regular calls would keep coming home, and so cut the last lead short.
   var rng = random.new(1), calls = List<Call?>()
   for _ in 0..700 * 32 { calls.push(rng.choice(Call.all)) }
 

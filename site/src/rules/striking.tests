@@ -1,4 +1,4 @@
-import ./calling { calling_of }
+import ./cues { cues_of }
 import ./ringing { ring }
 import ./sketches { Sketch, made_up }
 
@@ -6,7 +6,7 @@ test "each call on the sheet is shouted in the row that the sheet gives" (sketch
   ringing = ring(sketch.small_piece())
 
   // Calls that alter the first two rows are both said in the opening one.
-  for cue in calling_of(ringing, 1).filter(cue => cue.cue_number > 0) {
+  for cue in cues_of(ringing, 1).filter(cue => cue.cue_number > 0) {
     expect call_in_the_air(ringing, cue.cue_number)?.label == cue.call
   }
 }

@@ -35,7 +35,7 @@ spec fn spells(letters: [u8], piece: Piece) -> Bool {
 }
 
 // It has the piece's title and length, and a letter for each of its spots.
-spec fn Written.has_calling_of(self, piece: Piece) -> Bool {
+spec fn Written.has_letters_for(self, piece: Piece) -> Bool {
   @title == piece.title
     and @leads == piece.leads
     and @calls.size == piece.leads * piece.method.points.size
@@ -43,7 +43,7 @@ spec fn Written.has_calling_of(self, piece: Piece) -> Bool {
 }
 
 pub fn write(piece: Piece) -> Written {
-  claim result.has_calling_of(piece)
+  claim result.has_letters_for(piece)
 
   bells = piece.method.bells
   var calls = ""
@@ -73,7 +73,7 @@ pub fn write(piece: Piece) -> Written {
 
 // Returns none if any part of it is damaged.
 pub fn Written.piece(self) -> Piece? {
-  claim if result is some(piece) { @has_calling_of(piece) }
+  claim if result is some(piece) { @has_letters_for(piece) }
 
   method = try @method()
   var piece = Piece.plain(@title, method, try LeadCount.of(@leads))
@@ -106,7 +106,7 @@ fn Written.method(self) -> Method? {
 
 // If a piece is read back with the same method, then it's the same piece.
 pub proof fn calls_read_back(written: Written, saved: Piece, opened: Piece) {
-  require written.has_calling_of(saved) and written.has_calling_of(opened)
+  require written.has_letters_for(saved) and written.has_letters_for(opened)
   require saved.method == opened.method
   claim opened == saved
 

@@ -1,7 +1,7 @@
 // The calls as a sheet to print. On paper, this is all that shows.
 import icons { Icon }
 import extra/data_table
-import ../rules/calling { Cue, calling_of }
+import ../rules/cues { Cue, cues_of }
 import ../rules/library
 import ../rules/method { Call, Method }
 import ../rules/notation { write_places }
@@ -45,7 +45,7 @@ pub view CallSheet() {
 }
 
 view Cues(ringing: Ringing) {
-  live cues = calling_of(ringing, player.bell)
+  live cues = cues_of(ringing, player.bell)
   live words = positions.composition.words.map(word => word.text(ringing.piece.method.bells))
   live parts = positions.composition.parts()
   live part_size = @words.size / @parts

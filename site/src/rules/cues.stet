@@ -1,4 +1,4 @@
-// The calling is the list of calls that the conductor takes up the tower.
+// The call sheet's cues, which tell the conductor when to say each call and what it brings up.
 import fields
 import ./piece { Spot, is_before }
 import ./ringing { Ringing }
@@ -37,7 +37,7 @@ spec fn is_cue_for(cue: Cue, ringing: Ringing, spot: Spot, bell: Int) -> Bool {
 }
 
 // Lists the calls in order, leaving out any that would come after the bells have stopped.
-pub fn calling_of(ringing: Ringing, bell: Int) -> List<Cue> {
+pub fn cues_of(ringing: Ringing, bell: Int) -> List<Cue> {
   spec spots = spots_rung(ringing)
   claim result.size == spots.size
   claim every index, cue in result { is_cue_for(cue, ringing, spots[index], bell) }
