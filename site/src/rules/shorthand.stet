@@ -1,7 +1,7 @@
-// A composition as it's typed and printed, such as "3(W 3H) /63".
+// A calling as it's typed and printed, such as "3(W 3H) /63".
 import scan { Scanner }
+import ./calling { Calling }
 import ./change { BellCount }
-import ./composition { Composition }
 import ./method { Call, longest_lead }
 import ./notation { Mistake }
 import ./piece { LeadCount, Piece, most_leads }
@@ -14,12 +14,12 @@ const enough_words = most_leads * longest_lead / 2 + 1
 
 const digits = ascii_set("0123456789")
 
-pub fn write_shorthand(composition: Composition, bells: BellCount) -> Text {
-  (words, parts) = (composition.words, composition.parts())
+pub fn write_shorthand(calling: Calling, bells: BellCount) -> Text {
+  (words, parts) = (calling.words, calling.parts())
   runs = runs_in(words[..words.size / parts])
   part = runs.map(run => repeated(run.word.text(bells), run.times)).join(" ")
   calls = repeated(part, parts)
-  leads = composition.leads else return calls
+  leads = calling.leads else return calls
   if words.is_empty() { "/{leads}" } else { "{calls} /{leads}" }
 }
 
@@ -66,10 +66,10 @@ pub fn piece_typed(text: Str, original: Piece, bell: Int) -> Piece {
 // A bracket or a single word, which is said this many times. Its words begin at `start`.
 data Group { start: Size, times: Size }
 
-fn read_shorthand(text: Str, bells: BellCount) -> Composition {
+fn read_shorthand(text: Str, bells: BellCount) -> Calling {
   (calls, length) = text.cut('/')
   leads = length.map(it => read_length(it))
-  Composition { words: read_words(calls, bells), leads }
+  Calling { words: read_words(calls, bells), leads }
 }
 
 fn is_separator(character: Char) -> Bool { character == ',' or character.is_space() }

@@ -1,11 +1,11 @@
-import ./composition { composition_of }
+import ./calling { calling_of }
 import ./library { called, courses, examples, first_piece }
 import ./piece { Spot }
 import ./ringing { ring }
 import ./sketches { Sketch, every_spot, largest_piece }
 
 fn shown(piece: Piece, bell: Int) -> Text {
-  write_shorthand(composition_of(ring(piece), bell), piece.method.bells)
+  write_shorthand(calling_of(ring(piece), bell), piece.method.bells)
 }
 
 // The words as they're read on twelve bells, with the repeats written out.
@@ -177,5 +177,5 @@ test "any text is refused, or else taken with every call rung as it was typed" (
   scraps = [" W", " H", " sH", " sB", " 4", " 2", " 3(", "(", ")", "F", ":2", ",", " /9", "é"]
   text = picks.map(pick => scraps[pick % scraps.size]).join("")
   piece = piece_typed(text, first_piece(), 6) catch _ { return }
-  expect composition_of(ring(piece), 6).words == read_shorthand(text, 6).words
+  expect calling_of(ring(piece), 6).words == read_shorthand(text, 6).words
 }

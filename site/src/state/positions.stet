@@ -1,12 +1,12 @@
 // The piece as it's called from the traced bell.
-import ../rules/composition { composition_of }
+import ../rules/calling { calling_of }
 import ../rules/shorthand { piece_typed, write_shorthand }
 import ../rules/words { words_of }
 import ./editor
 import ./player
 
-pub live composition = composition_of(editor.actual, player.bell)
-pub live calling = write_shorthand(@composition, editor.piece.method.bells)
+pub live calling = calling_of(editor.actual, player.bell)
+pub live shorthand = write_shorthand(@calling, editor.piece.method.bells)
 
 // These follow a drag, as the timeline does.
 pub live shown_words = words_of(editor.shown.piece, player.bell)

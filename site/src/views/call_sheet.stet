@@ -26,7 +26,7 @@ pub view CallSheet() {
     <strong id="standing" class.approved={@ringing.is_approved()}>{standing(@ringing)}</strong>
     <p id="calling">
       "Calling from bell {player.bell}: "
-      if positions.calling.is_empty() { "no calls" } else { <b>{positions.calling}</b> }
+      if positions.shorthand.is_empty() { "no calls" } else { <b>{positions.shorthand}</b> }
     </p>
     <Cues ringing={@ringing}/>
     if @ringing.comes_home() {
@@ -46,8 +46,8 @@ pub view CallSheet() {
 
 view Cues(ringing: Ringing) {
   live cues = cues_of(ringing, player.bell)
-  live words = positions.composition.words.map(word => word.text(ringing.piece.method.bells))
-  live parts = positions.composition.parts()
+  live words = positions.calling.words.map(word => word.text(ringing.piece.method.bells))
+  live parts = positions.calling.parts()
   live part_size = @words.size / @parts
   live columns = [
     data_table.column("lead", "Lead", sortable: false),

@@ -11,7 +11,7 @@ pub view CallingField() {
     <CheckedField
       key={player.bell}
       label="Calling"
-      text={positions.calling}
+      text={positions.shorthand}
       problem_with={text => positions.problem_with(text)}
       revision={editor.revision}
       wraps={true}

@@ -1,4 +1,5 @@
-// A composition is a piece as a conductor would publish it: its calls by position, and its length.
+// A calling is a piece as a conductor would publish it: its calls by position, and its length.
+// shorthand.stet has its text, such as "3(W 3H)".
 import ./cues { is_rung }
 import ./method { Method }
 import ./notation { Mistake }
@@ -11,10 +12,10 @@ import ./wording {
 import ./words { Word, piece_called, words_of }
 
 // Without `leads`, the piece has its natural length.
-pub data Composition { words: List<Word>, leads: LeadCount? = none }
+pub data Calling { words: List<Word>, leads: LeadCount? = none }
 
 // It has the words of the calls that are rung, and the length just if they'd give another.
-spec fn Composition.is_calling_of(self, ringing: Ringing, bell: Int) -> Bool {
+spec fn Calling.is_calling_of(self, ringing: Ringing, bell: Int) -> Bool {
   piece = ringing.piece
   are_words_of(@words, as_rung(ringing), bell)
     and if piece_called(piece.title, piece.method, @words, bell) returns shortest {
@@ -22,7 +23,7 @@ spec fn Composition.is_calling_of(self, ringing: Ringing, bell: Int) -> Bool {
     }
 }
 
-pub fn composition_of(ringing: Ringing, bell: Int) -> Composition {
+pub fn calling_of(ringing: Ringing, bell: Int) -> Calling {
   claim result.is_calling_of(ringing, bell)
 
   piece = ringing.piece
@@ -31,10 +32,7 @@ pub fn composition_of(ringing: Ringing, bell: Int) -> Composition {
     panic("a piece's own words come up")
   }
 
-  Composition {
-    words,
-    leads: if natural_length(shortest) == piece.leads { none } else { piece.leads },
-  }
+  Calling { words, leads: if natural_length(shortest) == piece.leads { none } else { piece.leads } }
 }
 
 // The piece without its faded calls.
@@ -68,7 +66,7 @@ fn as_rung(ringing: Ringing) -> Piece {
 }
 
 // Fails unless every call comes up and is rung.
-pub fn Composition.piece(self, title: Str, method: Method, bell: Int) -> Piece {
+pub fn Calling.piece(self, title: Str, method: Method, bell: Int) -> Piece {
   claim if succeeds { result.title == title and result.method == method }
   claim if succeeds and @leads is some(wanted) { result.leads == wanted }
 
@@ -114,7 +112,7 @@ fn natural_length(piece: Piece) -> LeadCount {
 }
 
 // How many times the shortest part is rung, which is once if the words aren't one part repeated.
-pub fn Composition.parts(self) -> Int {
+pub fn Calling.parts(self) -> Int {
   count = @words.size
   for size in 1..=count / 2 {
     if count % size == 0 and @words[size..] == @words[..count - size] { return count / size }
@@ -125,22 +123,22 @@ pub fn Composition.parts(self) -> Int {
 
 // Typing the calling that the page wrote is never refused, and gives the same leads, rows and rung
 // calls.
-pub proof fn a_calling_types_back(written: Composition, ringing: Ringing, bell: Int) {
+pub proof fn a_calling_types_back(calling: Calling, ringing: Ringing, bell: Int) {
   spec rung = as_rung(ringing)
   spec title = ringing.piece.title
   spec method = ringing.piece.method
 
-  require 1 <= bell <= method.bells and written.is_calling_of(ringing, bell)
+  require 1 <= bell <= method.bells and calling.is_calling_of(ringing, bell)
 
-  claim not (written.piece(title, method, bell) fails)
-  claim if written.piece(title, method, bell) returns piece {
+  claim not (calling.piece(title, method, bell) fails)
+  claim if calling.piece(title, method, bell) returns piece {
     piece == rung and ring(piece).rows == ringing.rows
   }
 
-  typing_finds_the_calls(most_turns(method), written.words, rung, bell)
-  typing_keeps_the_words(most_turns(method), written.words, rung, bell)
-  if piece_called(title, method, written.words, bell) returns shortest {
-    same_words_same_calls(written.words, shortest, rung, bell)
+  typing_finds_the_calls(most_turns(method), calling.words, rung, bell)
+  typing_keeps_the_words(most_turns(method), calling.words, rung, bell)
+  if piece_called(title, method, calling.words, bell) returns shortest {
+    same_words_same_calls(calling.words, shortest, rung, bell)
     prove shortest.leads <= rung.leads
     spec typed = lengthened(shortest, rung.leads)
     prove every spot: Spot { typed.call_at(spot) == shortest.call_at(spot) }

@@ -10,7 +10,7 @@ fn at(number: Int, call: Call = :bob, nth: Int = 1) -> Word {
 }
 
 fn calls_in(piece: Piece, words: List<Word>, leads: LeadCount? = none) -> Text {
-  write(Composition { words, leads }.piece("", piece.method, piece.method.bells)).calls
+  write(Calling { words, leads }.piece("", piece.method, piece.method.bells)).calls
 }
 
 test "a piece ends when rounds next comes up, or else with its last call" {
@@ -39,7 +39,7 @@ test "a length has to reach the last call" {
 test "a faded call has no word, and one that would be faded is refused" {
   piece = called("Stedman Doubles", "PPSPPSSP")
   words = words_of(piece, 5).values()
-  expect composition_of(ring(piece), 5) == Composition { words: words[..2].list() }
+  expect calling_of(ring(piece), 5) == Calling { words: words[..2].list() }
   expect calls_in(piece, words, leads: each(none, 4)) fails Mistake {
     message: "The bells come home at row 38, before call 3. End with /5 to ring on.",
   }
@@ -48,9 +48,8 @@ test "a faded call has no word, and one that would be faded is refused" {
 }
 
 test "a length is given only where it's needed" {
-  expect composition_of(ring(first_piece()), 6).leads == 6
-  expect composition_of(ring(called("Plain Bob Minor", each("BPBSPS", "B", "PPPPP"))), 6).leads
-    is none
+  expect calling_of(ring(first_piece()), 6).leads == 6
+  expect calling_of(ring(called("Plain Bob Minor", each("BPBSPS", "B", "PPPPP"))), 6).leads is none
 }
 
 test "a length is left out just if ringing on from the last call gives the same" (sketch: Sketch) {
@@ -65,9 +64,9 @@ test "a length is left out just if ringing on from the last call gives the same"
   })
 
   natural = (home else last_call) + 1
-  composition = composition_of(ringing, 4)
-  expect (composition.leads is none) == (ringing.piece.leads == natural)
-  typed = Composition { ..composition, leads: none }.piece("", longest.method, 4) catch mistake {
+  calling = calling_of(ringing, 4)
+  expect (calling.leads is none) == (ringing.piece.leads == natural)
+  typed = Calling { ..calling, leads: none }.piece("", longest.method, 4) catch mistake {
     expect home == last_call and mistake.message.starts_with("The bells come home")
     return
   }
@@ -89,5 +88,5 @@ test "the parts are as many as can be, and whole" (part: List<Bool>, times: u8, 
     }
   }
 
-  expect Composition { words }.parts() == most
+  expect Calling { words }.parts() == most
 }
