@@ -4,7 +4,8 @@ import json
 import test_tabs { BrowserTab, becomes_true, css, open_tab, wait }
 import ./helpers { enter, from_save, open_piece, saved_piece, verdict }
 import ./rules/library { called, plain_courses }
-import ./rules/written { Written, write }
+import ./rules/saved_form { SavedForm }
+import ./rules/sketches { letters_of }
 
 with test_tabs
 
@@ -48,7 +49,7 @@ test "a peal of Little Bob opens from a link, and can be taken on to 700 leads a
   set_time_limit(120s)
   course = plain_courses.first_where(it => it.title == "Little Bob Maximus") else panic("it's gone")
   part = "P".repeat(10) + "B" + "P".repeat(9) + "S"
-  peal = Written { ..course, leads: 630, calls: part.repeat(30) }
+  peal = SavedForm { ..course, leads: 630, calls: part.repeat(30) }
   tab = open_tab("/#piece={codec.base64(json.encode(peal))}")
   expect tab.texts(css("#length")) == ["5,040 changes in 630 leads"] and verdict(tab) == "Approved"
   enter(tab, "Leads", "700")
@@ -81,7 +82,7 @@ test "a peal of Little Bob can be typed, and all of its calling and its sheet ca
   tab.resize(1400, 900)
   open_piece(tab, "New, in a method", "Little Bob Maximus")
   enter(tab, "Calling", peal_calling)
-  expect write(saved_piece(tab)).calls == ("P".repeat(10) + "B" + "P".repeat(9) + "S").repeat(30)
+  expect letters_of(saved_piece(tab)) == ("P".repeat(10) + "B" + "P".repeat(9) + "S").repeat(30)
   if each(false, true) { tab.reload() }
   tab.click("Call sheet")
   expect tab.texts(css("#length")) == ["5,040 changes in 630 leads"] and verdict(tab) == "Approved"

@@ -3,9 +3,8 @@ import test_tabs { css }
 import ./helpers { calls, enter, from_link, verdict }
 import ./rules/cues { cues_of }
 import ./rules/ringing { ring }
-import ./rules/sketches { every_spot, scrambled_piece }
+import ./rules/sketches { every_spot, letters_of, scrambled_piece }
 import ./rules/words { words_of }
-import ./rules/written { write }
 
 with test_tabs
 
@@ -16,7 +15,7 @@ test "the timeline shows every row and call, and marks just the rows that are ru
   rows = ringing.rows.map(row => row.text())
   tab = from_link(piece)
   expect tab.texts(css(".line:not(.carried) .bells")) == rows
-  expect calls(tab) == write(piece).calls
+  expect calls(tab) == letters_of(piece)
 
   counted = rows[..rows.size - if rows[rows.size - 1] == rows[0] { 1 } else { 0 }]
   twice = counted.filter(row => counted.count(other => other == row) > 1)

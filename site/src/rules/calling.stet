@@ -6,7 +6,7 @@ import ./notation { Mistake }
 import ./piece { LeadCount, Piece, Spot, most_leads }
 import ./ringing { Ringing, ring, rows_agree_until }
 import ./row { Row }
-import ./wording {
+import ./word_proofs {
   are_words_of, most_turns, same_words_same_calls, typing_finds_the_calls, typing_keeps_the_words,
 }
 import ./words { Word, piece_called, words_of }

@@ -1,8 +1,7 @@
 import ./library { called, first_piece }
 import ./method { Call }
 import ./position { Position }
-import ./sketches { Sketch }
-import ./written { write }
+import ./sketches { Sketch, letters_of }
 
 // A call that leaves the bell in this place, counted from 1.
 fn at(number: Int, call: Call = :bob, nth: Int = 1) -> Word {
@@ -10,7 +9,7 @@ fn at(number: Int, call: Call = :bob, nth: Int = 1) -> Word {
 }
 
 fn calls_in(piece: Piece, words: List<Word>, leads: LeadCount? = none) -> Text {
-  write(Calling { words, leads }.piece("", piece.method, piece.method.bells)).calls
+  letters_of(Calling { words, leads }.piece("", piece.method, piece.method.bells))
 }
 
 test "a piece ends when rounds next comes up, or else with its last call" {

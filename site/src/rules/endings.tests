@@ -2,11 +2,10 @@ import ./change { BellCount }
 import ./cues { cues_of }
 import ./library { called, courses, first_piece }
 import ./method { Call, Method, Step }
-import ./sketches { Sketch, change_from, made_up, unfinished_piece }
-import ./written { write }
+import ./sketches { Sketch, change_from, letters_of, made_up, unfinished_piece }
 
 fn suggested(piece: Piece) -> List<(Int, Text, Int)> {
-  suggest_endings(piece).map(ending => (ending.kept, write(ending.piece).calls, ending.changes))
+  suggest_endings(piece).map(ending => (ending.kept, letters_of(ending.piece), ending.changes))
 }
 
 // Tries every way to call up to `most` more leads, and gives the length of the shortest approved.

@@ -1,13 +1,13 @@
 // Well-known methods, and pieces in them to start from.
 import ./method { Method }
 import ./piece { Piece }
-import ./written { Written }
+import ./saved_form { SavedForm }
 
 // Each is written with the calls of its plain course, which has none and still comes home.
 pub const plain_courses = [
   at_lead_end("Plain Bob Minimus", 4, "x14x14", ["12", "14", "1234"], leads: 3),
   at_lead_end("Plain Bob Doubles", 5, "5.1.5.1.5", ["125", "145", "123"], leads: 4),
-  Written {
+  SavedForm {
     title: "Grandsire Doubles",
     bells: 5,
     plain: "3.1.5.1.5.1.5.1.5.1",
@@ -16,7 +16,7 @@ pub const plain_courses = [
     leads: 3,
     calls: "PPP",
   },
-  Written {
+  SavedForm {
     title: "Stedman Doubles",
     bells: 5,
     plain: "3.1.5.3.1.3.1.3.5.1.3.1",
@@ -29,7 +29,7 @@ pub const plain_courses = [
   at_lead_end("Little Bob Minor", 6, "x16x14", ["12", "14", "1234"], leads: 5),
   at_lead_end("Kent Treble Bob Minor", 6, "34x34.16x12x16x12x16", ["16", "14", "1234"], leads: 5),
   at_lead_end("Cambridge Surprise Minor", 6, "x36x14x12x36x14x56", ["12", "14", "1234"], leads: 5),
-  Written {
+  SavedForm {
     title: "Grandsire Triples",
     bells: 7,
     plain: "3.1.7.1.7.1.7.1.7.1.7.1.7.1",
@@ -38,7 +38,7 @@ pub const plain_courses = [
     leads: 5,
     calls: "PPPPP",
   },
-  Written {
+  SavedForm {
     title: "Stedman Triples",
     bells: 7,
     plain: "3.1.7.3.1.3.1.3.7.1.3.1",
@@ -61,8 +61,8 @@ pub const plain_courses = [
 
 // Most methods are symmetrical, and their calls alter only the lead's last change. `ends` has that
 // change as it's rung plain, with a bob and with a single.
-fn at_lead_end(title: Str, bells: Int, half: Str, ends: [Str; 3], leads: Int = 1) -> Written {
-  Written {
+fn at_lead_end(title: Str, bells: Int, half: Str, ends: [Str; 3], leads: Int = 1) -> SavedForm {
+  SavedForm {
     title,
     bells,
     plain: "{half},{ends[0]}",
@@ -95,7 +95,7 @@ pub fn name_of(method: Method) -> Text {
 // Plain hunt, which is the simplest pattern and has no calls, for making something else of.
 pub fn blank_piece() -> Piece {
   lead = "x16x16x16x16x16x16"
-  Written {
+  SavedForm {
     title: "My own pattern",
     bells: 6,
     plain: lead,
@@ -110,7 +110,7 @@ pub fn blank_piece() -> Piece {
 pub fn called(method: Str, calls: Str) -> Piece {
   course = plain_courses.first_where(it => it.title == method) else panic("no such method")
   leads = calls.size * course.leads / course.calls.size
-  Written { ..course, leads, calls }.piece() else panic("the method doesn't allow those calls")
+  SavedForm { ..course, leads, calls }.piece() else panic("the method doesn't allow those calls")
 }
 
 // A newcomer begins with this. Moving its last single one lead later mends it.

@@ -2,7 +2,7 @@
 import ./change { BellCount, Change }
 import ./method { Call, Method, alters, called_alike_same_points }
 import ./reshaping { Reshaped, added_bells_keep_the_method, with_bells }
-import ./written { Written, write }
+import ./saved_form { SavedForm, saved_form_of }
 
 // This is room for a peal of 5,000 changes, if a lead has eight or more.
 pub const most_leads = 700
@@ -21,11 +21,11 @@ pub type Piece {
   // A call is only ever at a point where it's allowed.
   claim every spot, call in @calls { 0 <= spot.lead < @leads and @method.allows(spot.point, call) }
 
-// A piece is saved in its written form, and reading that back checks every rule again.
+// A piece is stored as its saved form, and reading that back checks every rule again.
 pub Piece is StandIn {
-  fn stand_in(self) -> Written { write(self) }
+  fn stand_in(self) -> SavedForm { saved_form_of(self) }
 
-  fn from_stand_in(take written: Written) -> Piece? { written.piece() }
+  fn from_stand_in(take form: SavedForm) -> Piece? { form.piece() }
 }
 
 pub fn Piece.plain(title: Str, method: Method, leads: LeadCount) -> Piece {

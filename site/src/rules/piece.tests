@@ -1,7 +1,6 @@
 import ./library { called }
 import ./notation { write_pairs }
-import ./sketches { Sketch, every_spot }
-import ./written { write }
+import ./sketches { Sketch, every_spot, letters_of }
 
 fn at(lead: Int, point: Int = 0) -> Spot { Spot { lead, point } }
 
@@ -18,19 +17,19 @@ test "a call can't go where the method has none" {
   piece.place(at(2), :single)
   piece.place(at(0, point: 2), :single)
   piece.place(at(1, point: 1), :single)
-  expect write(piece).calls == "PPPS"
+  expect letters_of(piece) == "PPPS"
 }
 
 test "a moved call trades places with the one that it lands on" {
   var piece = called("Plain Bob Minor", "BPS")
   piece.move(at(0), at(1))
-  expect write(piece).calls == "PBS"
+  expect letters_of(piece) == "PBS"
   piece.move(at(1), at(2))
-  expect write(piece).calls == "PSB"
+  expect letters_of(piece) == "PSB"
   piece.move(at(0), at(1))
   piece.move(at(1), at(1))
   piece.move(at(2), at(3))
-  expect write(piece).calls == "PSB"
+  expect letters_of(piece) == "PSB"
 }
 
 test "an arrow key finds the nearest spot that the call can move to" (sketch: Sketch) {
@@ -51,7 +50,7 @@ test "cycling goes through the calls that are allowed" {
     var piece = called(method, calls)
     for next in expected {
       piece.cycle(at(0))
-      expect write(piece).calls == next
+      expect letters_of(piece) == next
     }
   }
 }
@@ -60,5 +59,5 @@ test "leads that are taken off lose their calls for good" {
   var piece = called("Plain Bob Minor", "BSB")
   piece.set_leads(2)
   piece.set_leads(4)
-  expect write(piece).calls == "BSPP"
+  expect letters_of(piece) == "BSPP"
 }

@@ -1,8 +1,8 @@
 import ./library { called }
 import ./notation { read_pairs, read_places }
 import ./piece { Piece, Spot }
-import ./sketches { Sketch, largest_piece, made_up }
-import ./written { write }
+import ./saved_form { saved_form_of }
+import ./sketches { Sketch, largest_piece, letters_of, made_up }
 
 fn reshaped(take piece: Piece, edited: Reshaped?) -> Piece {
   piece.set_method(edited else panic("the edit was refused"))
@@ -11,46 +11,47 @@ fn reshaped(take piece: Piece, edited: Reshaped?) -> Piece {
 
 test "editing a plain change doesn't make a call point of it" {
   piece = called("Plain Bob Minor", "BPS")
-  written = write(reshaped(piece, with_change(piece.method, 0, none, read_pairs("1-2 5-6", 6))))
-  expect written.plain == "34.16x16x16x16x16x12" and written.bob == "34.16x16x16x16x16x14"
-  expect written.calls == "BPS"
+  form =
+    saved_form_of(reshaped(piece, with_change(piece.method, 0, none, read_pairs("1-2 5-6", 6))))
+  expect form.plain == "34.16x16x16x16x16x12" and form.bob == "34.16x16x16x16x16x14"
+  expect form.calls == "BPS"
 }
 
 test "calls stay at the lead's end when a point is added at the half lead" {
   piece = called("Plain Bob Minor", "BPS")
   method = with_change(piece.method, 5, :bob, read_pairs("1-2 4-5", 6))
-  expect write(reshaped(piece, method)).calls == "PBPPPS"
+  expect letters_of(reshaped(piece, method)) == "PBPPPS"
 }
 
 test "a call that no longer alters anything is dropped" {
   piece = called("Plain Bob Minor", "BPS")
   method = with_change(piece.method, 11, :bob, read_pairs("3-4 5-6", 6))
-  expect write(reshaped(piece, method)).calls == "PPS"
+  expect letters_of(reshaped(piece, method)) == "PPS"
   expect reshaped(piece, without_step(piece.method, 11)).calls.is_empty()
 }
 
 test "calls keep their points when an earlier change is removed" {
   piece = called("Stedman Triples", "BPPS")
-  expect write(reshaped(piece, without_step(piece.method, 0))).calls == "BPPS"
+  expect letters_of(reshaped(piece, without_step(piece.method, 0))) == "BPPS"
 }
 
 test "calls don't jump to another point when theirs is removed" {
   piece = called("Stedman Triples", "BPPS")
-  expect write(reshaped(piece, without_step(piece.method, 2))).calls == "PS"
-  expect write(reshaped(piece, without_step(piece.method, 8))).calls == "BP"
+  expect letters_of(reshaped(piece, without_step(piece.method, 2))) == "PS"
+  expect letters_of(reshaped(piece, without_step(piece.method, 8))) == "BP"
 }
 
 test "a shorter lead doesn't hand the calls of the part that it lost to the part that it kept" {
   piece = called("Stedman Triples", "BPPS")
   shorter = with_plain_lead(piece.method, read_places("1.3.7.1.3.1", 7))
-  expect write(reshaped(piece, shorter)).calls == "PS"
+  expect letters_of(reshaped(piece, shorter)) == "PS"
 }
 
 test "calls stay with their steps when one edit removes a point and splits another" {
   piece = made_up(6, "x.x.x.x.x.x", bob: "16.x.16.16.16.x", leads: 2, calls: "BPPB")
   edited = with_plain_lead(piece.method, read_places("16.x.x.16.x.x", 6))
   expect edited?.method.points.map(point => point.first) == [2, 4]
-  expect write(reshaped(piece, edited)).calls == "PPBP"
+  expect letters_of(reshaped(piece, edited)) == "PPBP"
 }
 
 test "when two points run together the later call stays, whichever was made first" {
@@ -58,8 +59,8 @@ test "when two points run together the later call stays, whichever was made firs
     var piece = called("Stedman Triples", "PP")
     for _ in 0..4 { piece = reshaped(piece, without_step(piece.method, 3)) }
     for point in order { piece.place(Spot { lead: 0, point }, Call.all[point]) }
-    expect write(piece).calls == "BS"
-    expect write(reshaped(piece, without_step(piece.method, 3))).calls == "S"
+    expect letters_of(piece) == "BS"
+    expect letters_of(reshaped(piece, without_step(piece.method, 3))) == "S"
   }
 }
 
@@ -72,13 +73,14 @@ test "a new plain lead keeps the calls at its end" {
 
 test "fewer bells keep the swaps that fit" {
   piece = called("Plain Bob Minor", "P")
-  expect write(reshaped(piece, with_bells(piece.method, 5))).plain == "5.1.5.1.5.1.5.1.5.1.5.125"
+  expect saved_form_of(reshaped(piece, with_bells(piece.method, 5))).plain
+    == "5.1.5.1.5.1.5.1.5.1.5.125"
 }
 
 test "a change that's added alternates with the last" {
   piece = called("Little Bob Minor", "P")
   once = with_step_added(piece.method) else panic("there's room")
-  expect write(reshaped(piece, with_step_added(once.method))).plain == "x16x14x16x12x16"
+  expect saved_form_of(reshaped(piece, with_step_added(once.method))).plain == "x16x14x16x12x16"
 }
 
 // The pairs on another number of bells, with any new ones added one at a time.
@@ -116,8 +118,8 @@ test "a lead-end method on more bells gets the calls that ringers know" {
 
 test "a call whose last bell stayed put gets a swap there, which is why calls need checking" {
   method = with_bells(called("Plain Bob Minimus", "P").method, 6)?.method
-  written = write(Piece.plain("", method else panic("the edit was refused"), 1))
-  expect (written.bob, written.single) == ("x16x16x16x16", "x16x16x16x1236")
+  form = saved_form_of(Piece.plain("", method else panic("the edit was refused"), 1))
+  expect (form.bob, form.single) == ("x16x16x16x16", "x16x16x16x1236")
 }
 
 test "a new plain lead is rung as it was typed, and no call comes of it" (

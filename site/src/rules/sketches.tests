@@ -4,7 +4,7 @@ import ./change { BellCount, Change }
 import ./method { Call, Method, Step }
 import ./piece { LeadCount, Piece, Spot }
 import ./row { Row }
-import ./written { Written }
+import ./saved_form { SavedForm, saved_form_of }
 
 // A piece from its leads in place notation. A call that's left out rings the plain lead. `calls`
 // has B, S or P for each call point in turn.
@@ -16,7 +16,7 @@ pub fn made_up(
   leads: Int = 1,
   calls: Str = "",
 ) -> Piece {
-  Written {
+  SavedForm {
     title: "",
     bells,
     plain,
@@ -26,6 +26,9 @@ pub fn made_up(
     calls,
   }.piece() else panic("the made-up piece is miswritten")
 }
+
+// The piece's calls, with B, S or P for each call point in turn.
+pub fn letters_of(piece: Piece) -> Text { saved_form_of(piece).calls }
 
 // Each bit of a number is a pair that swaps. A call that has no number leaves the step alone.
 pub data StepSketch { plain: u16, bob: u16?, single: u16? }

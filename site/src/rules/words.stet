@@ -5,10 +5,10 @@ import ./method { Call, Method }
 import ./notation { Mistake }
 import ./piece { Piece, Spot, most_leads }
 import ./position { Position }
-import ./wording {
-  are_words_of, call_in, calls_before, chances_passed, has_words_until, is_word_for, place_before,
-  typing_keeps_the_words, typing_stays_finished, no_calls_after_the_last_lead, end_of, followed,
-  is_typed_until, most_turns, place_reached, progress, turn_of,
+import ./word_proofs {
+  are_words_of, call_in, calls_before, chances_passed, end_of, followed, has_words_until,
+  is_typed_until, is_word_for, most_turns, no_calls_after_the_last_lead, place_before,
+  place_reached, progress, turn_of, typing_keeps_the_words, typing_stays_finished,
 }
 
 // Of the points since the previous call that would give this position, the call is at the `nth`.

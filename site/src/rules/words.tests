@@ -1,8 +1,7 @@
 import ./library { called, first_piece }
 import ./ringing { ring }
 import ./row { Row }
-import ./sketches { Sketch, every_spot }
-import ./written { write }
+import ./sketches { Sketch, every_spot, letters_of }
 
 fn said(piece: Piece, bell: Int) -> Text {
   words_of(piece, bell).values().map(word => word.text(piece.method.bells)).join(" ")
@@ -59,7 +58,7 @@ test "a piece's words give back its calls" (sketch: Sketch, pick: u8) {
 test "a call can come up in the last lead that there's room for, and no later" {
   (method, home) = (first_piece().method, Position { call: :bob, place: 5 })
   piece = piece_called("", method, [Word { position: home, nth: 140 }], 6)
-  expect write(piece).calls == "P".repeat(699) + "B"
+  expect letters_of(piece) == "P".repeat(699) + "B"
   expect piece_called("", method, [Word { position: home, nth: 141 }], 6) fails Mistake {
     message: "Call 1 doesn't come up within 700 leads.",
   }

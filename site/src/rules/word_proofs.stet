@@ -1,5 +1,5 @@
-// Says what it is for some words to be a piece's, and what typing them picks, and proves that those
-// two agree. None of this runs: words.stet has the code.
+// The specs and proofs for words.stet. They say what it is for some words to be a piece's, and what
+// typing them picks, and prove that those two agree. None of this runs.
 import ./method { Call, Method }
 import ./piece { Piece, Spot, most_leads }
 import ./position { Position }

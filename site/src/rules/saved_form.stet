@@ -7,7 +7,7 @@ import ./piece { LeadCount, Piece, Spot }
 
 // `plain`, `bob` and `single` are each the whole lead, in place notation. `calls` has a letter for
 // each call point in turn, which is B, S, or P for plain.
-pub data Written is Json {
+pub data SavedForm is Json {
   title: Text,
   bells: Int,
   plain: Text,
@@ -35,14 +35,14 @@ spec fn spells(letters: [u8], piece: Piece) -> Bool {
 }
 
 // It has the piece's title and length, and a letter for each of its spots.
-spec fn Written.has_letters_for(self, piece: Piece) -> Bool {
+spec fn SavedForm.has_letters_for(self, piece: Piece) -> Bool {
   @title == piece.title
     and @leads == piece.leads
     and @calls.size == piece.leads * piece.method.points.size
     and spells(@calls, piece)
 }
 
-pub fn write(piece: Piece) -> Written {
+pub fn saved_form_of(piece: Piece) -> SavedForm {
   claim result.has_letters_for(piece)
 
   bells = piece.method.bells
@@ -60,7 +60,7 @@ pub fn write(piece: Piece) -> Written {
     }
   }
 
-  Written {
+  SavedForm {
     title: piece.title,
     bells,
     plain: write_places(piece.method.changes(none), bells),
@@ -72,7 +72,7 @@ pub fn write(piece: Piece) -> Written {
 }
 
 // Returns none if any part of it is damaged.
-pub fn Written.piece(self) -> Piece? {
+pub fn SavedForm.piece(self) -> Piece? {
   claim if result is some(piece) { @has_letters_for(piece) }
 
   method = try @method()
@@ -94,7 +94,7 @@ pub fn Written.piece(self) -> Piece? {
   piece
 }
 
-fn Written.method(self) -> Method? {
+fn SavedForm.method(self) -> Method? {
   bells = try BellCount.of(@bells)
   plain = read_places(@plain, bells) catch _ { return none }
   bob = read_places(@bob, bells) catch _ { return none }
@@ -105,8 +105,8 @@ fn Written.method(self) -> Method? {
 }
 
 // If a piece is read back with the same method, then it's the same piece.
-pub proof fn calls_read_back(written: Written, saved: Piece, opened: Piece) {
-  require written.has_letters_for(saved) and written.has_letters_for(opened)
+pub proof fn calls_read_back(form: SavedForm, saved: Piece, opened: Piece) {
+  require form.has_letters_for(saved) and form.has_letters_for(opened)
   require saved.method == opened.method
   claim opened == saved
 
@@ -119,7 +119,7 @@ pub proof fn calls_read_back(written: Written, saved: Piece, opened: Piece) {
     spec index = spot.lead * points + spot.point
 
     // The spot has a letter of its own, which says what both pieces call there.
-    prove written.calls[index] == letter_for(saved.call_at(spot))
-      and written.calls[index] == letter_for(opened.call_at(spot))
+    prove form.calls[index] == letter_for(saved.call_at(spot))
+      and form.calls[index] == letter_for(opened.call_at(spot))
   }
 }
