@@ -1,10 +1,9 @@
 // A calling is a piece as a conductor would publish it: its calls by position, and its length.
 // shorthand.stet has its text, such as "3(W 3H)".
-import ./cues { is_rung }
 import ./method { Method }
 import ./notation { Mistake }
 import ./piece { LeadCount, Piece, Spot, most_leads }
-import ./ringing { Ringing, ring, rows_agree_until }
+import ./ringing { Ringing, is_rung, ring, rows_agree_until }
 import ./row { Row }
 import ./word_proofs {
   are_words_of, most_turns, same_words_same_calls, typing_finds_the_calls, typing_keeps_the_words,
@@ -53,7 +52,7 @@ fn as_rung(ringing: Ringing) -> Piece {
       piece.call_at(other) == if is_faded { none } else { whole.call_at(other) }
     }
 
-    if ringing.piece.takes_effect_at(spot) > ringing.changes() { piece.clear(spot) }
+    if ringing.is_faded(spot) { piece.clear(spot) }
   }
 
   // Only the last lead can have a faded call.

@@ -1,7 +1,7 @@
 // The call sheet's cues, which tell the conductor when to say each call and what it brings up.
 import fields
 import ./piece { Spot, is_before }
-import ./ringing { Ringing }
+import ./ringing { Ringing, is_rung }
 import ./striking { row_to_call_in }
 
 // The conductor calls during `cue_row`, and `new_row` is the row that the call has brought up once
@@ -9,11 +9,6 @@ import ./striking { row_to_call_in }
 pub data Cue { lead: Int, call: Text, cue_number: Int, cue_row: Text, new_row: Text, place: Int }
 
 pub Cue is fields.Fields
-
-// There's a call at the spot, and it alters a row before the bells stop.
-pub spec fn is_rung(ringing: Ringing, spot: Spot) -> Bool {
-  any row in 0..ringing.rows.size { ringing.piece.alters_row(spot, row) }
-}
 
 // The cue has the spot's lead and call, and is two rows before the first row that the call alters.
 // It brings up the row that ends the spot's point, or the last row if that comes sooner.
@@ -67,9 +62,7 @@ fn spots_rung(ringing: Ringing) -> List<Spot> {
       }
 
       spot = Spot { lead, point }
-      if piece.call_at(spot) is not none and piece.takes_effect_at(spot) <= ringing.changes() {
-        spots.push(spot)
-      }
+      if piece.call_at(spot) is not none and not ringing.is_faded(spot) { spots.push(spot) }
     }
   }
 

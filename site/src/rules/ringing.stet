@@ -79,6 +79,19 @@ pub fn Ringing.is_approved(self) -> Bool {
   @comes_home() and @repeats.is_empty()
 }
 
+// There's a call at the spot, and it alters a row before the bells stop.
+pub spec fn is_rung(ringing: Ringing, spot: Spot) -> Bool {
+  any row in 0..ringing.rows.size { ringing.piece.alters_row(spot, row) }
+}
+
+// Whether the bells stop before the spot's call takes effect, or before its point begins if it has
+// no call. They only ever stop early in the last lead.
+pub fn Ringing.is_faded(self, spot: Spot) -> Bool {
+  claim if @piece.calls.has(spot) { result == not is_rung(self, spot) }
+
+  spot.lead == @piece.leads - 1 and @piece.takes_effect_at(spot) > @changes()
+}
+
 // A lead runs from the row that the one before it left off at.
 pub fn Ringing.span_of(self, lead: Int) -> Span {
   size = @piece.method.steps.size

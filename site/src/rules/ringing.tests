@@ -1,7 +1,7 @@
 import ./library { called, courses, plain_courses }
 import ./method { Call }
 import ./piece { Spot }
-import ./sketches { made_up }
+import ./sketches { Sketch, every_spot, made_up }
 
 fn approved_length(method: Str, calls: Str) -> Int? {
   ringing = ring(called(method, calls))
@@ -77,4 +77,11 @@ test "a call leaves the rows before it alone, and changes the one that it makes"
   after = ring(piece).rows
   made = spot.lead * piece.method.steps.size + piece.method.points[0].first + 1
   expect before[..made] == after[..made] and before[made] != after[made]
+}
+
+test "in any lead, a spot is faded just when it takes effect after the last row" (sketch: Sketch) {
+  ringing = ring(sketch.small_piece())
+  for spot in every_spot(ringing.piece) {
+    expect ringing.is_faded(spot) == (ringing.piece.takes_effect_at(spot) > ringing.changes())
+  }
 }

@@ -37,7 +37,9 @@ pub fn call_in_the_air(ringing: Ringing, row: Int) -> Call? {
   var latest: Call? = none, latest_row = 0
   for spot, call in ringing.piece.calls {
     altered = ringing.piece.takes_effect_at(spot)
-    if row_to_call_in(altered) <= row <= altered and latest_row < altered <= ringing.changes() {
+    if row_to_call_in(altered) <= row <= altered
+        and latest_row < altered
+        and not ringing.is_faded(spot) {
       (latest, latest_row) = (call, altered)
     }
   }

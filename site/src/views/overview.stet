@@ -112,8 +112,8 @@ pub view Overview() {
     </svg>
     <div class="marks" aria-hidden="true">
       for spot, call in @ringing.piece.calls key spot {
+        if @ringing.is_faded(spot) { continue }
         row = @ringing.piece.takes_effect_at(spot)
-        if row > @ringing.changes() { continue }
         <i data-call={call} style.left="{percent_at(row)}%">
           if @ringing.piece.leads <= most_lettered_leads { {call.letter} }
         </i>

@@ -8,8 +8,8 @@ pub view SpotButton(spot: Spot) {
   live piece = editor.shown.piece
   live call = @piece.call_at(spot)
   live row = @piece.first_row_of(spot)
-  live is_unrung = @piece.takes_effect_at(spot) > editor.shown.changes()
-  live position = if @is_unrung {
+  live is_faded = editor.shown.is_faded(spot)
+  live position = if @is_faded {
     none
   } else {
     positions.shown_words.get(spot)?.position.text(@piece.method.bells)
@@ -18,7 +18,7 @@ pub view SpotButton(spot: Spot) {
   <button
     id={spot_id(spot)}
     class="plain spot"
-    class.unrung={@is_unrung}
+    class.unrung={@is_faded}
     class.open={carrying.can_land_on(spot)}
     class.aimed={carrying.target == :spot(spot)}
     data-call={@call}
