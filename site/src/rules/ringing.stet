@@ -87,6 +87,7 @@ pub spec fn is_rung(ringing: Ringing, spot: Spot) -> Bool {
 // Whether the bells stop before the spot's call takes effect, or before its point begins if it has
 // no call. They only ever stop early in the last lead.
 pub fn Ringing.is_faded(self, spot: Spot) -> Bool {
+  require 0 <= spot.point < @piece.method.points.size
   claim if @piece.calls.has(spot) { result == not is_rung(self, spot) }
 
   spot.lead == @piece.leads - 1 and @piece.takes_effect_at(spot) > @changes()
