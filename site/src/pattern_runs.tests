@@ -2,6 +2,7 @@
 import test_tabs { BrowserTab, open_tab, wait }
 import ./helpers { calls, enter, from_save, in_pattern_panel, link_to, row, saved_piece }
 import ./rules/method { Call }
+import ./rules/pattern_edit { with_method }
 import ./rules/piece { Piece, Spot }
 import ./rules/reshaping { Reshaped, with_change }
 import ./rules/sketches { Sketch }
@@ -71,9 +72,7 @@ test "in any pattern, each press of a run gives what typing would, and says what
     press(tab, pair + 1, change: index + 1)
     change = change.toggled(4, pair)
     edited = with_change(before.method, index, version, change) else panic("the change fits")
-    var typed = copy before
-    typed.set_method(edited)
-    expect saved_piece(tab) == typed
+    expect saved_piece(tab) == with_method(before, edited)
 
     kept = survivors(before, edited)
     dropped = placed.count(spot => not kept.has(spot))

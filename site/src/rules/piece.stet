@@ -1,7 +1,6 @@
 // A piece is a method, a number of leads, and the calls that the conductor makes along the way.
-import ./change { BellCount, Change }
-import ./method { Call, Method, alters, called_alike_same_points }
-import ./reshaping { Reshaped, added_bells_keep_the_method, with_bells }
+import ./change { Change }
+import ./method { Call, Method, alters }
 import ./saved_form { SavedForm, saved_form_of }
 
 // This is room for a peal of 5,000 changes, if a lead has eight or more.
@@ -11,6 +10,10 @@ pub type LeadCount = Int where 1 <= it <= most_leads
 
 // One call point of one lead. Both are counted from 0.
 pub data Spot { lead: Int, point: Int }
+
+pub spec fn is_before(a: Spot, b: Spot) -> Bool {
+  a.lead < b.lead or (a.lead == b.lead and a.point < b.point)
+}
 
 pub type Piece {
   pub title: Text,
@@ -48,18 +51,38 @@ pub fn Piece.allows(self, spot: Spot, call: Call) -> Bool {
 
 pub fn Piece.call_at(self, spot: Spot) -> Call? { copy @calls.get(spot) }
 
-spec fn Piece.differs_only_in_calls(self, before: Piece) -> Bool {
-  @title == before.title and @method == before.method and @leads == before.leads
-}
-
-spec fn Piece.differs_only_at(self, spot: Spot, before: Piece) -> Bool {
-  @differs_only_in_calls(before) and every other: Spot {
-    other == spot or @calls.get(other) == before.calls.get(other)
-  }
-}
-
 pub fn Piece.spots_in(self, lead: Int) -> List<Spot> {
   List.filled_by(@method.points.size, point => Spot { lead, point })
+}
+
+// The change at this index is one of the spot's own steps, in the spot's own lead.
+pub spec fn Piece.covers(self, spot: Spot, index: Int) -> Bool {
+  start = spot.lead * @method.steps.size
+  @method.points.get(spot.point) is some(run) and start + run.first <= index <= start + run.last
+}
+
+// The call at this spot alters the change that makes this row.
+pub spec fn Piece.alters_row(self, spot: Spot, row: Int) -> Bool {
+  @calls.get(spot) is some(call)
+    and @covers(spot, row - 1)
+    and alters(call, @method.steps[row - 1 - spot.lead * @method.steps.size])
+}
+
+// The change that's rung after this many others.
+pub fn Piece.change_at(self, index: Size) -> Change {
+  spec asked = @method.steps[index % @method.steps.size]
+  claim result.fits(@method.bells)
+
+  // A call alters its own steps of its own lead, and every other step is plain.
+  claim every spot, made in @calls {
+    if @covers(spot, index) { result == asked.rung_with(made) }
+  }
+
+  claim result == asked.plain or any spot, _ in @calls { @covers(spot, index) }
+
+  (lead, step) = (index / @method.steps.size, index % @method.steps.size)
+  call = if @method.point_at(step) is some(point) { @call_at(Spot { lead, point }) } else { none }
+  @method.steps[step].rung_with(call)
 }
 
 // The number of the first row that any call at this spot could alter.
@@ -77,13 +100,6 @@ pub fn Piece.changes_after(self, spot: Spot) -> Int {
   @method.steps.size - 1 - @method.points[spot.point].last
 }
 
-// The call at this spot alters the change that makes this row.
-pub spec fn Piece.alters_row(self, spot: Spot, row: Int) -> Bool {
-  @calls.get(spot) is some(call)
-    and @covers(spot, row - 1)
-    and alters(call, @method.steps[row - 1 - spot.lead * @method.steps.size])
-}
-
 // The first row that the spot's call alters, which may be partway through its point. For a spot
 // that has no call, it's where the point begins.
 pub fn Piece.takes_effect_at(self, spot: Spot) -> Int {
@@ -95,6 +111,16 @@ pub fn Piece.takes_effect_at(self, spot: Spot) -> Int {
   run = @method.points[spot.point]
   unaltered = @method.steps[run.first..run.last + 1].find_where(step => step.is_altered_by(call))
   @first_row_of(spot) + (unaltered else panic("a call is only allowed where it alters something"))
+}
+
+spec fn Piece.differs_only_in_calls(self, before: Piece) -> Bool {
+  @title == before.title and @method == before.method and @leads == before.leads
+}
+
+spec fn Piece.differs_only_at(self, spot: Spot, before: Piece) -> Bool {
+  @differs_only_in_calls(before) and every other: Spot {
+    other == spot or @calls.get(other) == before.calls.get(other)
+  }
 }
 
 // Makes this call at the spot, in place of any other. It does nothing where that isn't allowed.
@@ -192,149 +218,4 @@ pub fn Piece.set_leads(edit self, leads: LeadCount) {
 
   @clear_from(leads)
   @leads = leads
-}
-
-// The edit takes the call at `from` to this spot of the new method.
-spec fn Piece.lands_at(self, reshaped: Reshaped, from: Spot, to: Spot) -> Bool {
-  @calls.get(from) is some(call)
-    and to.lead == from.lead
-    and reshaped.point_for(@method, from.point, call) == some(to.point)
-}
-
-// Carries the calls over to the new method, apart from those that it has no place for. If two
-// points have run together, the later one's call stays.
-pub fn Piece.set_method(edit self, reshaped: Reshaped) {
-  spec before = old self
-  claim @method == reshaped.method and @title == before.title and @leads == before.leads
-
-  // No call is made up, and none leaves its lead or its steps.
-  claim every spot, made in @calls {
-    any from, was in before.calls { was == made and before.lands_at(reshaped, from, spot) }
-  }
-
-  // A call that has a place is only lost to a later one that has the same place.
-  claim every from, _ in before.calls {
-    every spot: Spot {
-      if before.lands_at(reshaped, from, spot) {
-        any winner, made in before.calls {
-          winner.point >= from.point
-            and before.lands_at(reshaped, winner, spot)
-            and @call_at(spot) == made
-        }
-      }
-    }
-  }
-
-  // If the points are where they were, so is every call that's still allowed.
-  claim if @method.points == before.method.points
-      and @method.steps.size == before.method.steps.size {
-    every spot: Spot {
-      @call_at(spot)
-        == if before.call_at(spot) is some(made) and @allows(spot, made) {
-          some(made)
-        } else {
-          none
-        }
-    }
-  }
-
-  var piece = Piece.plain(@title, reshaped.method, @leads)
-  for lead in 0..@leads {
-    invariant piece.is_carried_from(self, reshaped, Spot { lead, point: 0 })
-
-    for point in 0..@method.points.size {
-      invariant piece.is_carried_from(self, reshaped, Spot { lead, point })
-
-      call = @call_at(Spot { lead, point }) else continue
-      to = reshaped.point_for(@method, point, call) else continue
-      piece.place(Spot { lead, point: to }, call)
-    }
-  }
-
-  self = piece
-}
-
-// How many calls an edit to the pattern has dropped. It goes lead by lead, since a press can drop
-// the call in one and bring back the call in another.
-pub fn Piece.calls_lost_since(self, before: Piece) -> Int {
-  var lost = 0
-  for lead in 0..before.leads { lost += max(0, before.calls_in(lead) - @calls_in(lead)) }
-
-  lost
-}
-
-fn Piece.calls_in(self, lead: Int) -> Int { @spots_in(lead).count(spot => @calls.has(spot)) }
-
-pub spec fn is_before(a: Spot, b: Spot) -> Bool {
-  a.lead < b.lead or (a.lead == b.lead and a.point < b.point)
-}
-
-// How far `set_method` has got: it has carried over the calls before `next`.
-spec fn Piece.is_carried_from(self, before: Piece, reshaped: Reshaped, next: Spot) -> Bool {
-  has_no_others = every spot, made in @calls {
-    any from, was in before.calls {
-      is_before(from, next)
-        and was == made
-        and before.lands_at(reshaped, from, spot)
-        and every rival, _ in before.calls {
-          if is_before(rival, next) and before.lands_at(reshaped, rival, spot) {
-            rival.point <= from.point
-          }
-        }
-    }
-  }
-
-  has_them_all = every from, _ in before.calls {
-    every spot: Spot {
-      if is_before(from, next) and before.lands_at(reshaped, from, spot) { @calls.has(spot) }
-    }
-  }
-
-  @method == reshaped.method
-    and @title == before.title
-    and @leads == before.leads
-    and has_no_others
-    and has_them_all
-}
-
-fn on_bells(take piece: Piece, bells: BellCount) -> Piece {
-  piece.set_method(with_bells(piece.method, bells) else panic("any number of bells will do"))
-  piece
-}
-
-// Adding bells loses no call, and taking them away again gives back the piece.
-pub proof fn added_bells_lose_nothing(piece: Piece, bells: BellCount) {
-  spec larger = on_bells(piece, bells)
-
-  require bells >= piece.method.bells
-
-  claim larger.method.points == piece.method.points and larger.calls == piece.calls
-  claim on_bells(larger, piece.method.bells) == piece
-
-  added_bells_keep_the_method(piece.method, larger.method)
-  called_alike_same_points(larger.method, piece.method)
-  called_alike_same_points(on_bells(larger, piece.method.bells).method, piece.method)
-}
-
-// The change at this index is one of the spot's own steps, in the spot's own lead.
-pub spec fn Piece.covers(self, spot: Spot, index: Int) -> Bool {
-  start = spot.lead * @method.steps.size
-  @method.points.get(spot.point) is some(run) and start + run.first <= index <= start + run.last
-}
-
-// The change that's rung after this many others.
-pub fn Piece.change_at(self, index: Size) -> Change {
-  spec asked = @method.steps[index % @method.steps.size]
-  claim result.fits(@method.bells)
-
-  // A call alters its own steps of its own lead, and every other step is plain.
-  claim every spot, made in @calls {
-    if @covers(spot, index) { result == asked.rung_with(made) }
-  }
-
-  claim result == asked.plain or any spot, _ in @calls { @covers(spot, index) }
-
-  (lead, step) = (index / @method.steps.size, index % @method.steps.size)
-  call = if @method.point_at(step) is some(point) { @call_at(Spot { lead, point }) } else { none }
-  @method.steps[step].rung_with(call)
 }

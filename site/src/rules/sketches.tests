@@ -2,7 +2,9 @@
 import random
 import ./change { BellCount, Change }
 import ./method { Call, Method, Step }
+import ./pattern_edit { with_method }
 import ./piece { LeadCount, Piece, Spot }
+import ./reshaping { Reshaped }
 import ./row { Row }
 import ./saved_form { SavedForm, saved_form_of }
 
@@ -29,6 +31,10 @@ pub fn made_up(
 
 // The piece's calls, with B, S or P for each call point in turn.
 pub fn letters_of(piece: Piece) -> Text { saved_form_of(piece).calls }
+
+pub fn reshaped(piece: Piece, edited: Reshaped?) -> Piece {
+  with_method(piece, edited else panic("the edit was refused"))
+}
 
 // Each bit of a number is a pair that swaps. A call that has no number leaves the step alone.
 pub data StepSketch { plain: u16, bob: u16?, single: u16? }
