@@ -1,18 +1,12 @@
 // The piece that's being edited, which is saved in the browser along with the person's others.
 import storage
 import extra/undo
-import ../rules/method { Call }
 import ../rules/piece { Piece }
 import ../rules/ringing { ring }
 import ../rules/shelf { Shelf }
 
 live store = storage.slot("pieces", Shelf(), on.outside_change: forget_history())
 var history = undo.History<Shelf>.new(max_steps: 200)
-
-// Presses that have followed one another on one version of a change, and the piece before them.
-data Run { index: Int, version: Call?, before: Piece }
-
-var run: Run? = none
 
 // Goes up with every edit, Undo, Redo and piece that's opened, in this tab or another.
 pub var revision = 0
@@ -45,23 +39,6 @@ pub fn try_out(piece: Piece?) { @trial = piece }
 // Makes an edit, as one step for Undo.
 pub fn change(make_change: fn(edit Piece)) { change_shelf(shelf => make_change(edit shelf.open)) }
 
-// Makes an edit to the piece as it was before the run of presses on this change, so that nothing is
-// lost by what they passed through. It's still a step of its own for Undo.
-pub fn change_in_run(index: Int, version: Call?, make_change: fn(edit Piece)) {
-  before = if @run is some(last) and (last.index, last.version) == (index, version) {
-    copy last.before
-  } else {
-    copy @piece
-  }
-
-  change(it => {
-    it = copy before
-    make_change(edit it)
-  })
-
-  @run = Run { index, version, before }
-}
-
 pub fn change_shelf(make_change: fn(edit Shelf)) {
   var shelf = copy @store.value
   make_change(edit shelf)
@@ -80,12 +57,12 @@ pub fn go_forward() {
 }
 
 fn save(shelf: Shelf) {
-  (@trial, @run, @revision) = (none, none, @revision + 1)
+  (@trial, @revision) = (none, @revision + 1)
   if shelf != @store.value { @store.set(shelf) }
 }
 
-// After another tab has saved, Undo here would erase its work, and so would going on with a run.
+// After another tab has saved, Undo here would erase its work.
 fn forget_history() {
-  (@trial, @run, @revision) = (none, none, @revision + 1)
+  (@trial, @revision) = (none, @revision + 1)
   @history.clear()
 }

@@ -1,47 +1,19 @@
 // The editor for the method: which places swap at each change, plain and under each call.
 import icons { Icon }
-import widgets/toasts
 import ../rules/change { BellCount, Change, fewest_bells, most_bells }
 import ../rules/library
 import ../rules/method { Call, longest_lead }
 import ../rules/notation
-import ../rules/pattern_edit { calls_lost, with_method }
-import ../rules/piece { Piece }
-import ../rules/reshaping { Reshaped }
+import ../rules/reshaping
 import ../rules/row { Row }
 import ../state/editor
+import ../state/pattern_editor { press, reshape }
 import ./checked_field { CheckedField }
 import ./swaps { Swaps }
 
 const versions: List<Call?> = [none, :bob, :single]
 
 live method = editor.piece.method
-
-fn reshape(reshaped: Reshaped?) {
-  wanted = reshaped else return toasts.show("A lead has from 1 to {longest_lead} changes.")
-  before = copy editor.piece
-  editor.change(it => it = with_method(it, wanted))
-  report_calls_lost_since(before)
-}
-
-fn press(index: Int, version: Call?, change: Change) {
-  before = copy editor.piece
-  editor.change_in_run(index, version, it => {
-    edited = reshaping.with_change(it.method, index, version, change)
-    it = with_method(it, edited else panic("a run keeps the lead's length and its bells"))
-  })
-
-  report_calls_lost_since(before)
-}
-
-fn report_calls_lost_since(before: Piece) {
-  lost = calls_lost(before, editor.piece)
-  if lost > 0 {
-    toasts.show(
-      "That left no place for {lost.with_noun("call", "calls")}. Undo will put things back."
-    )
-  }
-}
 
 pub view Pattern() {
   var version: Call? = none
