@@ -6,6 +6,7 @@ import ./state/editor
 import ./state/focus
 import ./state/pointer
 import ./state/practice
+import ./state/preview
 import ./state/speaker { Speaker, WebAudio }
 import ./views/calling_field { CallingField }
 import ./views/guide { Guide }
@@ -34,7 +35,7 @@ view Page() {
       if editor.is_save_unreadable {
         <p class="alert warning">"Your saved pieces couldn't be read, so this is an example."</p>
       }
-      <Verdict ringing={editor.shown} is_trial={editor.trial is not none}/>
+      <Verdict ringing={preview.shown} is_preview={preview.is_on}/>
       <Overview/>
       if practice.span is some(span) { <LoopBar span={span}/> }
       <Toolbar/>

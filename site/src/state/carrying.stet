@@ -5,6 +5,7 @@ import ../rules/method { Call }
 import ../rules/piece { Piece, Spot }
 import ./editor
 import ./focus
+import ./preview
 import ./viewport { row_height }
 
 // A call that's being dragged. One that came from the tray has no spot.
@@ -74,7 +75,7 @@ pub fn aim() {
   found = target_at(@drag.pointer)
   if found == @target { return }
   @target = found
-  editor.try_out(outcome())
+  preview.note(:call_aimed(outcome()))
 }
 
 fn put_down() {
@@ -89,7 +90,7 @@ pub fn cancel() {
 
 fn let_go() {
   (@held, @target) = (none, none)
-  editor.try_out(none)
+  preview.note(:call_let_go)
   viewport.let_move()
 }
 

@@ -8,7 +8,8 @@ import ../rules/shelf { Shelf }
 live store = storage.slot("pieces", Shelf(), on.outside_change: forget_history())
 var history = undo.History<Shelf>.new(max_steps: 200)
 
-// Goes up with every edit, Undo, Redo and piece that's opened, in this tab or another.
+// Goes up with every edit, Undo, Redo and piece that's opened, in this tab or another. That ends a
+// preview, a run of presses on the pattern, and the mending of a refused calling.
 pub var revision = 0
 
 pub live piece = @store.value.open
@@ -17,24 +18,7 @@ pub live is_save_unreadable = @store.is_unreadable
 pub live can_undo = @history.can_undo()
 pub live can_redo = @history.can_redo()
 
-// A piece that's shown in the real one's place for the moment, as during a drag.
-pub var trial: Piece? = none
-
 pub live actual = ring(@piece)
-pub live shown = if @trial is some(tried) { ring(tried) } else { @actual }
-
-// Both rows of each repeat, each with the number of a row that it's the same as.
-pub live twins = {
-  var found = Map<Int, Int>()
-  for repeat in @shown.repeats {
-    found[repeat.again] = repeat.first
-    if not found.has(repeat.first) { found[repeat.first] = repeat.again }
-  }
-
-  found
-}
-
-pub fn try_out(piece: Piece?) { @trial = piece }
 
 // Makes an edit, as one step for Undo.
 pub fn change(make_change: fn(edit Piece)) { change_shelf(shelf => make_change(edit shelf.open)) }
@@ -57,12 +41,12 @@ pub fn go_forward() {
 }
 
 fn save(shelf: Shelf) {
-  (@trial, @revision) = (none, @revision + 1)
+  @revision += 1
   if shelf != @store.value { @store.set(shelf) }
 }
 
 // After another tab has saved, Undo here would erase its work.
 fn forget_history() {
-  (@trial, @revision) = (none, @revision + 1)
+  @revision += 1
   @history.clear()
 }

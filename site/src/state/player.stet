@@ -4,6 +4,7 @@ import ../rules/striking { Stroke, stroke_of }
 import ./carrying
 import ./editor
 import ./practice
+import ./preview
 import ./speaker { Speaker }
 import ./viewport
 
@@ -108,5 +109,5 @@ fn ring_row(stroke: Stroke, edit due: MonotonicTime) {
 fn move_on(row: Int) {
   is_watched = viewport.shows_row(@row)
   @cued_row = row
-  if is_watched and editor.trial is none and carrying.held is none { viewport.reveal_row(row) }
+  if is_watched and not preview.is_on and carrying.held is none { viewport.reveal_row(row) }
 }

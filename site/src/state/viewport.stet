@@ -1,6 +1,6 @@
 // Where things are in the timeline, and which part of it is in view.
 import page
-import ./editor
+import ./preview
 
 // These are in pixels. The margins of a lead hold a row's number and that of its twin.
 pub const row_height = 20
@@ -24,16 +24,16 @@ pub data Sizes { overview_height: F64, timeline_height: F64, leads_width: F64 }
 
 pub var held_sizes: Sizes? = none
 
-pub live lead_width = 2 * margin + editor.shown.piece.method.bells * place_width
+pub live lead_width = 2 * margin + preview.shown.piece.method.bells * place_width
 
-pub live are_calls_pinned = editor.shown.piece.method.points.size <= most_pinned_points
+pub live are_calls_pinned = preview.shown.piece.method.points.size <= most_pinned_points
 
 live most_drawn = @window_width / @lead_width + 2 * spare_leads
 
 pub live first_drawn =
-  max(0, min(@left / @lead_width - spare_leads, editor.shown.piece.leads - @most_drawn))
+  max(0, min(@left / @lead_width - spare_leads, preview.shown.piece.leads - @most_drawn))
 
-pub live end_drawn = min(@first_drawn + @most_drawn, editor.shown.piece.leads)
+pub live end_drawn = min(@first_drawn + @most_drawn, preview.shown.piece.leads)
 
 task watch_window {
   loop {
@@ -71,8 +71,8 @@ fn covered_height() -> Int {
 }
 
 fn corner_of(row: Int) -> (Int, Int) {
-  lead = editor.shown.lead_of(row)
-  (lead * @lead_width, heading_height + (row - editor.shown.span_of(lead).first) * row_height)
+  lead = preview.shown.lead_of(row)
+  (lead * @lead_width, heading_height + (row - preview.shown.span_of(lead).first) * row_height)
 }
 
 // Whether any of the row is within the timeline's frame.
@@ -97,5 +97,5 @@ pub action reveal_row_once_drawn(row: Int) {
   restart if running
 
   await next_draw()
-  reveal_row(min(row, editor.shown.changes()))
+  reveal_row(min(row, preview.shown.changes()))
 }

@@ -3,10 +3,10 @@ import worker
 import ../rules/endings { Ending, suggest_endings }
 import ../rules/piece { Piece }
 import ../rules/words { words_of }
-import ../state/carrying
 import ../state/editor
 import ../state/player
 import ../state/pointer
+import ../state/preview
 import ../state/viewport
 
 fn with_title(take piece: Piece, title: Str) -> Piece {
@@ -50,9 +50,8 @@ view Suggestion(ending: Ending) {
   live words = words_of(ending.piece, player.bell)
 
   // An ending that's listed under a resting pointer hasn't been pointed at.
-  fn preview(event: PointerEvent) {
-    if carrying.held is not none or event.touch or not pointer.has_moved(event) { return }
-    if editor.trial != some(ending.piece) { editor.try_out(copy ending.piece) }
+  fn point(event: PointerEvent) {
+    if not event.touch and pointer.has_moved(event) { preview.note(:moved_on_ending(ending.piece)) }
   }
 
   fn adopt() {
@@ -63,8 +62,8 @@ view Suggestion(ending: Ending) {
 
   <button
     class="plain ending"
-    on.pointermove={preview(event)}
-    on.pointerleave={if carrying.held is none { editor.try_out(none) }}
+    on.pointermove={point(event)}
+    on.pointerleave={preview.note(:left_ending)}
     on.click={adopt()}
   >
     <span class="lead-in">{lead_in(ending)}</span>

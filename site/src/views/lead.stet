@@ -4,6 +4,7 @@ import ../state/carrying
 import ../state/editor
 import ../state/player
 import ../state/practice
+import ../state/preview
 import ../state/viewport { margin, place_width, row_height }
 
 fn x_of(place: Int) -> Int { margin + place * place_width + place_width / 2 }
@@ -20,30 +21,30 @@ fn path_of(ringing: Ringing, bell: Int, span: Span) -> Text {
 }
 
 pub view LeadRows(lead: Int) {
-  live method = editor.shown.piece.method
-  live span = editor.shown.span_of(lead)
+  live method = preview.shown.piece.method
+  live span = preview.shown.span_of(lead)
   live rung_to = player.row.clamp(@span.first, @span.last)
   live width = viewport.lead_width
   live height = (@method.steps.size + 1) * row_height
 
   <svg width={@width} height={@height} viewBox="0 0 {@width} {@height}">
-    <path class="treble" d={path_of(editor.shown, 1, @span)}/>
+    <path class="treble" d={path_of(preview.shown, 1, @span)}/>
     if carrying.held is not none and lead < editor.piece.leads {
       <path class="former" d={path_of(editor.actual, player.bell, editor.actual.span_of(lead))}/>
     }
-    <path class="trace" d={path_of(editor.shown, player.bell, @span)}/>
+    <path class="trace" d={path_of(preview.shown, player.bell, @span)}/>
     if @rung_to > @span.first {
-      <path class="rung" d={path_of(editor.shown, player.bell, Span { ..@span, last: @rung_to })}/>
+      <path class="rung" d={path_of(preview.shown, player.bell, Span { ..@span, last: @rung_to })}/>
     }
-    if @span.has(player.row) and editor.shown.lead_of(player.row) == lead {
-      place = editor.shown.rows[player.row].place_of(player.bell)
+    if @span.has(player.row) and preview.shown.lead_of(player.row) == lead {
+      place = preview.shown.rows[player.row].place_of(player.bell)
       <circle class="tracer" cx={x_of(place)} cy={y_of(player.row - @span.first)} r="8.5"/>
     }
-    for spot in editor.shown.piece.spots_in(lead) key spot.point {
-      y = (editor.shown.piece.takes_effect_at(spot) - @span.first) * row_height
+    for spot in preview.shown.piece.spots_in(lead) key spot.point {
+      y = (preview.shown.piece.takes_effect_at(spot) - @span.first) * row_height
       <line
         id="rule-{spot.lead + 1}-{spot.point + 1}"
-        data-call={editor.shown.piece.call_at(spot)}
+        data-call={preview.shown.piece.call_at(spot)}
         x1="6"
         x2={@width - 6}
         y1={y}
@@ -58,10 +59,10 @@ pub view LeadRows(lead: Int) {
 
 // Each lead after the first starts with a faint copy of the row that the one before it ended on.
 view RowLine(number: Int, line: Int, width: Int) {
-  live row = editor.shown.rows[number]
+  live row = preview.shown.rows[number]
   live is_carried = line == 0 and number > 0
-  live twin = if @is_carried { none } else { copy editor.twins.get(number) }
-  live is_home = number == editor.shown.changes() and editor.shown.comes_home()
+  live twin = if @is_carried { none } else { copy preview.twins.get(number) }
+  live is_home = number == preview.shown.changes() and preview.shown.comes_home()
 
   <g
     class="line"

@@ -4,6 +4,7 @@ import ../rules/ringing { Ringing }
 import ../state/editor
 import ../state/player
 import ../state/practice
+import ../state/preview
 import ../state/viewport
 import ./swaps { hue_of }
 
@@ -39,10 +40,10 @@ fn arches(ringing: Ringing) -> Text {
   path
 }
 
-fn percent_at(row: Int) -> F64 { 100.0 * F64(row) / F64(editor.shown.changes()) }
+fn percent_at(row: Int) -> F64 { 100.0 * F64(row) / F64(preview.shown.changes()) }
 
 fn row_under(event: PointerEvent) -> Int {
-  last = editor.shown.changes()
+  last = preview.shown.changes()
   (event.x / event.width * F64(last)).round().to_int_clamped(0, last)
 }
 
@@ -63,7 +64,7 @@ fn steer(event: KeyEvent) {
 }
 
 pub view Overview() {
-  live ringing = editor.shown
+  live ringing = preview.shown
   live bells = @ringing.piece.method.bells
   live playhead = min(player.row, @ringing.changes())
 

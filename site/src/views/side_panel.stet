@@ -1,6 +1,6 @@
 // The panel beside the timeline.
 import widgets/tabs
-import ../state/editor
+import ../state/preview
 import ./call_sheet { CallSheet }
 import ./check { Check }
 import ./pattern { Pattern }
@@ -14,8 +14,7 @@ table Section | label: Str {
 var section = Section.check
 
 fn show(chosen: Section) {
-  // An ending that's removed from under the pointer never hears the pointer leave.
-  editor.try_out(none)
+  preview.note(:panel_chosen)
   @section = chosen
 }
 

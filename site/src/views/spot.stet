@@ -3,12 +3,13 @@ import ../rules/piece { Spot }
 import ../state/carrying { Held, spot_id }
 import ../state/editor
 import ../state/positions
+import ../state/preview
 
 pub view SpotButton(spot: Spot) {
-  live piece = editor.shown.piece
+  live piece = preview.shown.piece
   live call = @piece.call_at(spot)
   live row = @piece.first_row_of(spot)
-  live is_faded = editor.shown.is_faded(spot)
+  live is_faded = preview.shown.is_faded(spot)
   live position = if @is_faded {
     none
   } else {

@@ -1,7 +1,7 @@
 // The leads side by side, in the order that they're rung.
 import icons { Icon }
-import ../state/editor
 import ../state/player
+import ../state/preview
 import ../state/viewport
 import ./lead { LeadRows }
 import ./spot { SpotButton }
@@ -19,7 +19,7 @@ pub view Timeline() {
     <div id="leads" style.min-width="{viewport.held_sizes?.leads_width else 0.0}px">
       <div style.width="{viewport.first_drawn * viewport.lead_width}px"></div>
       for lead in viewport.first_drawn..viewport.end_drawn { <Lead lead={lead}/> }
-      <div style.width="{(editor.shown.piece.leads - viewport.end_drawn) * viewport.lead_width}px"></div>
+      <div style.width="{(preview.shown.piece.leads - viewport.end_drawn) * viewport.lead_width}px"></div>
     </div>
   </section>
 }
@@ -39,7 +39,7 @@ view Lead(lead: Int) {
     </header>
     <LeadRows lead={lead}/>
     <footer class.pinned={viewport.are_calls_pinned}>
-      for spot in editor.shown.piece.spots_in(lead) key editor.shown.piece.changes_after(spot) {
+      for spot in preview.shown.piece.spots_in(lead) key preview.shown.piece.changes_after(spot) {
         <SpotButton spot={spot}/>
       }
     </footer>

@@ -3,7 +3,7 @@ import icons { Icon }
 import ../rules/ringing { Ringing }
 import ../rules/row
 
-pub view Verdict(ringing: Ringing, is_trial: Bool) {
+pub view Verdict(ringing: Ringing, is_preview: Bool) {
   live is_approved = ringing.is_approved()
 
   <section class="verdict" class.approved={@is_approved} aria-label="Verdict" role="status">
@@ -18,7 +18,7 @@ pub view Verdict(ringing: Ringing, is_trial: Bool) {
           "{ringing.piece.leads.with_noun("lead", "leads")}"
         </p>
       </div>
-      if is_trial { <span class="badge">"Preview"</span> }
+      if is_preview { <span class="badge">"Preview"</span> }
     </div>
     <Condition is_met={ringing.repeats.is_empty()}>
       <strong id="truth">
