@@ -5,6 +5,7 @@ import ../rules/method { Call }
 import ../rules/piece { Piece, Spot }
 import ./editor
 import ./focus
+import ./layout
 import ./preview
 import ./viewport { row_height }
 
@@ -28,7 +29,7 @@ action pick_up(lifted: Held) {
   restart if running
 
   @held = lifted
-  viewport.hold_still()
+  layout.freeze()
   before = copy editor.piece
   focus.leave_field()
   await next_draw()
@@ -91,7 +92,7 @@ pub fn cancel() {
 fn let_go() {
   (@held, @target) = (none, none)
   preview.note(:call_let_go)
-  viewport.let_move()
+  layout.thaw()
 }
 
 pub fn spot_id(spot: Spot) -> HtmlName { "spot-{spot.lead + 1}-{spot.point + 1}" }

@@ -19,11 +19,6 @@ var left = 0
 var top = 0
 var window_width = Window.size().0
 
-// During a drag these are kept as they were, whatever a field that takes effect does to the piece.
-pub data Sizes { overview_height: F64, timeline_height: F64, leads_width: F64 }
-
-pub var held_sizes: Sizes? = none
-
 pub live lead_width = 2 * margin + preview.shown.piece.method.bells * place_width
 
 pub live are_calls_pinned = preview.shown.piece.method.points.size <= most_pinned_points
@@ -39,18 +34,6 @@ task watch_window {
   loop {
     await Window.wait_for(["resize"])
     @window_width = Window.size().0
-  }
-}
-
-pub fn hold_still() { @held_sizes = sizes() }
-
-pub fn let_move() { @held_sizes = none }
-
-fn sizes() -> Sizes? {
-  Sizes {
-    overview_height: (try page.rect(".overview")).height,
-    timeline_height: (try page.rect("#timeline")).height,
-    leads_width: (try page.rect("#leads")).width,
   }
 }
 

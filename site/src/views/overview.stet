@@ -2,10 +2,11 @@
 // are the same. The drawing's x is the number of the row.
 import ../rules/ringing { Ringing }
 import ../state/editor
+import ../state/layout
 import ../state/player
 import ../state/practice
 import ../state/preview
-import ../state/viewport
+import ./steady_section { SteadySection }
 import ./swaps { hue_of }
 
 const height = 112
@@ -68,12 +69,10 @@ pub view Overview() {
   live bells = @ringing.piece.method.bells
   live playhead = min(player.row, @ringing.changes())
 
-  <section
+  <SteadySection
     class="overview"
     aria-label="Overview"
-    style.flex={
-      if viewport.held_sizes is some(held) { "0 0 {held.overview_height}px" } else { none }
-    }
+    frozen_height={layout.frozen?.overview_height}
   >
     <svg
       viewBox="0 0 {@ringing.changes()} {height}"
@@ -120,5 +119,5 @@ pub view Overview() {
         </i>
       }
     </div>
-  </section>
+  </SteadySection>
 }

@@ -1,4 +1,4 @@
-#timeline {
+.timeline {
   flex: 0 1 auto;
   min-height: 9rem;
   /* A scrollbar that came and went with the number of leads would move the page. */
@@ -37,5 +37,5 @@ footer {
 footer.pinned { position: sticky; bottom: 0 }
 
 @media (max-width: 62rem) {
-  #timeline { max-height: 55dvh }
+  .timeline { max-height: 55dvh }
 }

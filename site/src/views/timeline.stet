@@ -1,27 +1,28 @@
 // The leads side by side, in the order that they're rung.
 import icons { Icon }
+import ../state/layout
 import ../state/player
 import ../state/preview
 import ../state/viewport
 import ./lead { LeadRows }
 import ./spot { SpotButton }
+import ./steady_section { SteadySection }
 
 pub view Timeline() {
-  <section
+  <SteadySection
     id="timeline"
+    class="timeline"
     aria-label="Timeline"
     tabindex="0"
-    style.flex={
-      if viewport.held_sizes is some(held) { "0 0 {held.timeline_height}px" } else { none }
-    }
+    frozen_height={layout.frozen?.timeline_height}
     on.scroll={viewport.note_scroll(event)}
   >
-    <div id="leads" style.min-width="{viewport.held_sizes?.leads_width else 0.0}px">
+    <div id="leads" style.min-width="{layout.frozen?.leads_width else 0.0}px">
       <div style.width="{viewport.first_drawn * viewport.lead_width}px"></div>
       for lead in viewport.first_drawn..viewport.end_drawn { <Lead lead={lead}/> }
       <div style.width="{(preview.shown.piece.leads - viewport.end_drawn) * viewport.lead_width}px"></div>
     </div>
-  </section>
+  </SteadySection>
 }
 
 view Lead(lead: Int) {
