@@ -24,27 +24,33 @@ pub live drag = dragging.drag<Held>(
   on.cancel: let_go(),
 )
 
-// A field that's half typed takes effect now, and may move the call's spot or take the call away.
+// A field that's half typed takes effect as a call is lifted, which may change the piece under it.
 action pick_up(lifted: Held) {
   restart if running
 
   @held = lifted
-  layout.freeze()
   before = copy editor.piece
+
+  // The layout is frozen first, so that the field's edit moves nothing that's being aimed at.
+  layout.freeze()
   focus.leave_field()
+
+  // Aiming measures the page, so it waits until that edit is drawn. The drag may end meanwhile.
   await next_draw()
   if @held is none { return }
-  if lifted.from is some(from) {
-    spot = editor.piece.spots_in(from.lead).first_where(spot => {
-      editor.piece.changes_after(spot) == before.changes_after(from)
-        and editor.piece.call_at(spot) == lifted.call
-    })
+  @held = lifted.after_edit(before, editor.piece) else return cancel()
+  aim_afresh()
+}
 
-    @held = Held { ..lifted, from: spot else return cancel() }
-  }
+// The same call in the edited piece, or none if the edit took it away. Its point may have another
+// number now, but is as far from the lead's end as it was.
+fn Held.after_edit(self, before: Piece, after: Piece) -> Held? {
+  from = @from else return self
+  spot = try after.spots_in(from.lead).first_where(spot => {
+    after.changes_after(spot) == before.changes_after(from) and after.call_at(spot) == @call
+  })
 
-  @target = none
-  aim()
+  Held { ..self, from: spot }
 }
 
 pub fn can_land_on(spot: Spot) -> Bool {
@@ -77,6 +83,12 @@ pub fn aim() {
   if found == @target { return }
   @target = found
   preview.note(:call_aimed(outcome()))
+}
+
+// Any target that was found before the edit was for the old piece.
+fn aim_afresh() {
+  @target = none
+  aim()
 }
 
 fn put_down() {
