@@ -1,6 +1,6 @@
 // The call sheet, on the screen and on paper.
 import test_tabs { css, open_tab }
-import ./helpers { enter, open_piece }
+import ./helpers { enter, open_piece, outcome }
 
 with test_tabs
 
@@ -23,6 +23,24 @@ test "the sheet lists each call, when to say it and what it brings up" {
   expect tab.texts(css("#standing")) == ["Approved: it comes home, and no row repeats."]
   expect tab.texts(css("#finish")) == ["Call “That's all” as the bells come home, at row 72."]
   expect tab.texts(css("dd")) == ["x16x16x16x16x16x12", "14 at change 12", "1234 at change 12"]
+}
+
+test "README.md's example goes from the false piece to its printed calls" {
+  tab = open_tab("/")
+  expect tab.value("Title") == "One call astray" and tab.value("Calling") == "W B sB sT /6"
+  expect tab.texts(css(".verdict h2, #truth, #home"))
+    == ["Not approved", "12 rows repeat", "Doesn't come home"]
+  tab.drag(css("#spot-5-1"), css("#spot-6-1"))
+  expect outcome(tab) == "Approved: 72 changes in 6 leads" and tab.value("Calling") == "W B sB sH"
+  tab.click("Print the calls")
+  expect tab.texts(css("thead th"))
+    == ["Lead", "Call", "Position", "Say it in row", "Brings up", "Bell 6's place"]
+  expect tab.texts(css("tbody tr")) == [
+    "1 Bob W 10 315264 123564 5",
+    "3 Bob B 34 614352 136452 3",
+    "4 Single sB 46 615324 163524 2",
+    "6 Single sH 70 214356 123456 6",
+  ]
 }
 
 test "a calling in parts has a heading before each, for as long as it's in parts" {
