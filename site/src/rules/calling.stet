@@ -3,7 +3,7 @@
 import ./method { Method }
 import ./notation { Mistake }
 import ./piece { LeadCount, Piece, Spot, most_leads }
-import ./ringing { Ringing, is_rung, ring, rows_agree_until }
+import ./ringing { Ringing, is_rung, ring }
 import ./row { Row }
 import ./word_proofs {
   are_words_of, most_turns, same_words_same_calls, typing_finds_the_calls, typing_keeps_the_words,

@@ -123,6 +123,8 @@ pub proof fn added_bells_lose_nothing(piece: Piece, bells: BellCount) {
 
   added_bells_keep_the_method(piece.method, larger.method)
   called_alike_same_points(larger.method, piece.method)
+
+  // The points are the same on either number of bells, so each call stays at its spot both ways.
   if on_bells(larger, piece.method.bells) returns again {
     called_alike_same_points(again.method, piece.method)
     prove again.method == piece.method

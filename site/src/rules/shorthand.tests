@@ -1,5 +1,5 @@
 import ./calling { calling_of }
-import ./library { called, courses, examples, first_piece }
+import ./library { courses, examples, first_piece }
 import ./piece { Spot }
 import ./ringing { ring }
 import ./sketches { Sketch, every_spot, largest_piece }

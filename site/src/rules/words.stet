@@ -6,9 +6,9 @@ import ./notation { Mistake }
 import ./piece { Piece, Spot, most_leads }
 import ./position { Position }
 import ./word_proofs {
-  are_words_of, call_in, calls_before, chances_passed, end_of, followed, has_words_until,
-  is_typed_until, is_word_for, most_turns, no_calls_after_the_last_lead, place_before,
-  place_reached, progress, turn_of, typing_keeps_the_words, typing_stays_finished,
+  are_words_of, calls_before, chances_passed, end_of, has_words_until, is_typed_until, is_word_for,
+  most_turns, no_calls_after_the_last_lead, place_before, place_reached, progress, turn_of,
+  typing_keeps_the_words, typing_stays_finished,
 }
 
 // Of the points since the previous call that would give this position, the call is at the `nth`.

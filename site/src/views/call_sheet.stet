@@ -1,7 +1,7 @@
 // The calls as a sheet to print. On paper, this is all that shows.
 import icons { Icon }
 import extra/data_table
-import ../rules/cues { Cue, cues_of }
+import ../rules/cues { cues_of }
 import ../rules/library
 import ../rules/method { Call, Method }
 import ../rules/notation { write_places }
